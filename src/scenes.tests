@@ -1,5 +1,6 @@
 // Helpers for the tests that run the real server on a simulated network, disk and clock. A scene
 // starts on Monday 2027-03-01, just after 16:00 in Bangkok.
+import json
 import server/scenarios { TestClient, anonymous, as_user }
 import ./main
 
@@ -13,4 +14,27 @@ pub fn log_in(name: Str) -> TestClient { enter("/login", name) }
 
 fn enter(path: Str, name: Str) -> TestClient {
   as_user(name).with_login(anonymous().post(path, "name={name}&password={name}+password", :form))
+}
+
+// A client with a manager, and a planner in each of two teams. Its routes are below `path`.
+pub data Office { path: Text, manager: TestClient, red: TestClient, blue: TestClient }
+
+pub fn open_office(name: Str) -> Office {
+  root = log_in("root")
+  path = "/clients/{root.post("/clients", json.object().put("name", name).finish()).text_at("id")}"
+  manager = sign_up("{name}-manager")
+  expect root.put("{path}/people/{name}-manager", `{"role":"manager"}`).status() == 200
+  Office {
+    path,
+    red: add_planner(manager, path, "{name}-red", "red"),
+    blue: add_planner(manager, path, "{name}-blue", "blue"),
+    manager,
+  }
+}
+
+pub fn add_planner(manager: TestClient, path: Str, name: Str, team: Str) -> TestClient {
+  planner = sign_up(name)
+  seat = json.object().put("role", "planner").put("team", team).finish()
+  expect manager.put("{path}/people/{name}", seat).status() == 200
+  planner
 }

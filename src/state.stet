@@ -12,23 +12,48 @@ pub type Name = Text
 
 pub data Client { name: Name }
 
-// A private row's owner is its client's id. Only access.stet can look inside one.
-pub type State { pub clients: store.Table<Text, Private<Client>> = store.Table() }
+// What a member is to one client. A planner works for the team with that name.
+pub type Seat = manager | planner(Name)
+
+pub data SeatIndexes { member: store.Index<Text> }
+
+pub SeatIndexes is store.Indexes<(Text, Text), Seat> {
+  fn add_keys(edit self, key: (Text, Text), _seat: Seat) { @member.add(key.1) }
+}
+
+// A key of two parts begins with a client's id. That's also the owner of each private row, which
+// only access.stet can look inside.
+pub type State {
+  pub clients: store.Table<Text, Private<Client>> = store.Table(),
+  pub seats: store.Table<(Text, Text), Seat, store.InMemory, SeatIndexes> = store.Table(),
+}
+
 pub State is store.Tables
 
 pub const database = saved_state.Database<State>.new()
+
+// The admin is a manager of every client.
+pub fn State.seat_of(self, member: Str, role: Int, client: Str) -> Seat? {
+  if role >= admin_role { :manager } else { @seats.get((client, member)) }
+}
 
 pub State is saved_state.Stored {
   keeps_members = true
 
   // This runs after every change, whichever route made it. If a rule is broken, nothing is saved.
   fn rules(before: State, after: State, edit tx: Tx) {
-    State { clients } = after  // A new table won't compile until it's listed here.
+    State { clients, seats } = after  // A new table won't compile until it's listed here.
 
     added_by_admin = clients.all_changes(before.clients, (id, _, _) => {
       before.clients.has(id) or tx.role >= admin_role
     })
 
     tx.guard_rule("only the admin adds a client", added_by_admin)
+
+    seated_by_manager = seats.all_changes(before.seats, ((client, _), _, _) => {
+      before.seat_of(tx.user_id, tx.role, client) is some(:manager)
+    })
+
+    tx.guard_rule("only a client's manager changes its seats", seated_by_manager)
   }
 }

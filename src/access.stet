@@ -1,0 +1,45 @@
+// Who may do what. Handlers look inside a client's rows only through a Viewer, and don't test the
+// caller themselves.
+import error
+import server/http { SignedIn }
+import server/private_rows { Private, Reader }
+import ./state { admin_role, Client, Seat, State }
+
+// Someone who has a seat at one client.
+pub check Viewer { reader: Reader, pub readonly seat: Seat }
+
+// To anyone without a seat, the client doesn't exist.
+pub fn viewer_for(state: State, caller: SignedIn<Text>, client: Str) -> Viewer {
+  claim if succeeds {
+    caller.role >= admin_role or state.seats.row((result.reader.owner, caller.id)) is not none
+  }
+
+  if not state.clients.has(client) { fail error.not_found() }
+  seat = error.found(state.seat_of(caller.id, caller.role, client))
+  Viewer { reader: private_rows.read_as(client), seat }
+}
+
+// The ids of the clients at which the caller has a seat.
+pub fn clients_of(state: State, caller: SignedIn<Text>) -> List<Text> {
+  if caller.role >= admin_role { return state.clients.all().keys() }
+  state.seats.all_with_key(it => it.member, caller.id).keys().map(((client, _)) => client)
+}
+
+pub fn Viewer.client_id(self) -> Str { @reader.owner }
+
+// The key of one of the client's rows.
+pub fn Viewer.key(self, id: Str) -> (Text, Text) { (@client_id(), id) }
+
+pub fn Viewer.open<T: Copy>(self, stored: Private<T>) -> T {
+  stored.read(@reader) else panic("a row is under another client's key")
+}
+
+pub fn Viewer.client(self, state: State) -> Client {
+  @open(state.clients.get(@client_id()) else panic("clients are never removed"))
+}
+
+pub fn Viewer.require_manager(self) {
+  if @seat is not :manager {
+    fail error.forbidden("Only the client's manager may do that.", code: "not_manager")
+  }
+}

@@ -1,0 +1,30 @@
+// These tests break each rule in `State.rules` on purpose. The routes never do, so nothing else
+// would notice if a rule were weakened or removed.
+
+// The client "tea" has the manager Mali and the planner Pim.
+fn office() -> State {
+  var state = State {}
+  state.clients.put("tea", Private("tea", Client { name: "Tea" }))
+  state.seats.put(("tea", "mali"), :manager)
+  state.seats.put(("tea", "pim"), :planner("red"))
+  state
+}
+
+fn is_allowed(member: Str, make_edit: fn(edit State)) -> Bool {
+  before = office()
+  var after = copy before, tx = saved_state.fake_tx(member, Moment.epoch())
+  make_edit(edit after)
+  saved_state.run_rules(before, after, edit tx)
+  tx.broken_rule is none
+}
+
+test "only the admin adds a client" {
+  silk = Private("silk", Client { name: "Silk" })
+  expect not is_allowed("mali", state => state.clients.put("silk", silk))
+}
+
+test "only a client's manager changes its seats" {
+  expect is_allowed("mali", state => state.seats.put(("tea", "pim"), :manager))
+  expect not is_allowed("pim", state => state.seats.put(("tea", "pim"), :manager))
+  expect not is_allowed("mali", state => state.seats.put(("silk", "mali"), :manager))
+}
