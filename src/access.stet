@@ -3,7 +3,7 @@
 import error
 import server/http { SignedIn }
 import server/private_rows { Private, Reader }
-import ./state { admin_role, Client, Seat, State }
+import ./state { admin_role, Client, MailingList, Seat, State }
 
 // Someone who has a seat at one client.
 pub check Viewer { reader: Reader, pub readonly seat: Seat }
@@ -36,6 +36,25 @@ pub fn Viewer.open<T: Copy>(self, stored: Private<T>) -> T {
 
 pub fn Viewer.client(self, state: State) -> Client {
   @open(state.clients.get(@client_id()) else panic("clients are never removed"))
+}
+
+pub fn Viewer.list(self, state: State, id: Str) -> MailingList {
+  @open(error.found(state.lists.get(@key(id))))
+}
+
+// A manager is in no team.
+pub fn Viewer.team(self) -> Text? {
+  match @seat {
+    :manager => none
+    :planner(team) => team
+  }
+}
+
+// A planner may change only what belongs to their own team, and a manager may change anything.
+pub fn Viewer.require_team(self, owner: Text?) {
+  if @seat is not :manager and @team() != owner {
+    fail error.forbidden("Only its own team or a manager may do that.", code: "not_your_team")
+  }
 }
 
 pub fn Viewer.require_manager(self) {

@@ -13,6 +13,7 @@ import server/saved_state
 import ./access
 import ./accounts
 import ./clients
+import ./lists
 import ./state { admin_role, database }
 
 // With the claim in access.stet, a client's rows can only be read for someone who has a seat there.
@@ -21,6 +22,7 @@ claim never uses private_rows.read_as except [access.viewer_for]
 fn add_routes(edit router: http.Router<Text>) {
   accounts.add_routes(edit router)
   clients.add_routes(edit router)
+  lists.add_routes(edit router)
   router.health("/healthz", () => true)
 }
 

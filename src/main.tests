@@ -6,6 +6,7 @@ import ./scenes { add_planner, log_in, open_office, with_server }
 
 fn set_up_customer(name: Str) -> Customer {
   office = open_office(name)
+  _ = office.upload("{name}-a {name}-b")
   spare = add_planner(office.manager, office.path, "{name}-spare", "red")
   removal = office.manager.new_request("DELETE", "{office.path}/people/{name}-spare", "")
   Customer {

@@ -38,3 +38,10 @@ pub fn add_planner(manager: TestClient, path: Str, name: Str, team: Str) -> Test
   expect manager.put("{path}/people/{name}", seat).status() == 200
   planner
 }
+
+// Uploads a list for the red team, from identifiers with spaces between them, and returns its id.
+pub fn Office.upload(self, people: Str) -> Text {
+  ids: List<Text> = people.words().map(id => Text(id))
+  body = json.object().put("name", people).put("recipients", ids).finish()
+  @red.post("{@path}/lists", body).text_at("id")
+}

@@ -3,6 +3,7 @@
 import server/private_rows { Private }
 import server/saved_state { Tx }
 import server/store
+import ./audience { Audience }
 
 // The role of the agency's admin in server/members. Everyone else has 0.
 pub const admin_role = 1
@@ -21,11 +22,15 @@ pub SeatIndexes is store.Indexes<(Text, Text), Seat> {
   fn add_keys(edit self, key: (Text, Text), _seat: Seat) { @member.add(key.1) }
 }
 
+// `team` is the team that uploaded it, or none if a manager did.
+pub data MailingList { name: Name, team: Text?, audience: Frozen<Audience> }
+
 // A key of two parts begins with a client's id. That's also the owner of each private row, which
 // only access.stet can look inside.
 pub type State {
   pub clients: store.Table<Text, Private<Client>> = store.Table(),
   pub seats: store.Table<(Text, Text), Seat, store.InMemory, SeatIndexes> = store.Table(),
+  pub lists: store.Table<(Text, Text), Private<MailingList>> = store.Table(),
 }
 
 pub State is store.Tables
@@ -42,7 +47,7 @@ pub State is saved_state.Stored {
 
   // This runs after every change, whichever route made it. If a rule is broken, nothing is saved.
   fn rules(before: State, after: State, edit tx: Tx) {
-    State { clients, seats } = after  // A new table won't compile until it's listed here.
+    State { clients, seats, lists } = after  // A new table won't compile until it's listed here.
 
     added_by_admin = clients.all_changes(before.clients, (id, _, _) => {
       before.clients.has(id) or tx.role >= admin_role
@@ -55,5 +60,14 @@ pub State is saved_state.Stored {
     })
 
     tx.guard_rule("only a client's manager changes its seats", seated_by_manager)
+
+    own_lists = lists.all_changes(before.lists, ((client, _), _, _) => {
+      before.seat_of(tx.user_id, tx.role, client) is not none
+    })
+
+    tx.guard_rule("only a client's people change its lists", own_lists)
+
+    lists_are_fixed = lists.all_changes(before.lists, (_, was, now) => was is none or now is none)
+    tx.guard_rule("a list never changes", lists_are_fixed)
   }
 }

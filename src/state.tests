@@ -1,5 +1,6 @@
 // These tests break each rule in `State.rules` on purpose. The routes never do, so nothing else
 // would notice if a rule were weakened or removed.
+import ./audience { Identifier }
 
 // The client "tea" has the manager Mali and the planner Pim.
 fn office() -> State {
@@ -7,7 +8,12 @@ fn office() -> State {
   state.clients.put("tea", Private("tea", Client { name: "Tea" }))
   state.seats.put(("tea", "mali"), :manager)
   state.seats.put(("tea", "pim"), :planner("red"))
+  state.lists.put(("tea", "vip"), list_of(["a", "b"]))
   state
+}
+
+fn list_of(ids: List<Identifier>) -> Private<MailingList> {
+  Private("tea", MailingList { name: "VIP", team: none, audience: Frozen.of(Audience.of(ids)) })
 }
 
 fn is_allowed(member: Str, make_edit: fn(edit State)) -> Bool {
@@ -27,4 +33,13 @@ test "only a client's manager changes its seats" {
   expect is_allowed("mali", state => state.seats.put(("tea", "pim"), :manager))
   expect not is_allowed("pim", state => state.seats.put(("tea", "pim"), :manager))
   expect not is_allowed("mali", state => state.seats.put(("silk", "mali"), :manager))
+}
+
+test "only a client's people change its lists" {
+  expect is_allowed("pim", state => state.lists.remove(("tea", "vip")))
+  expect not is_allowed("stranger", state => state.lists.remove(("tea", "vip")))
+}
+
+test "a list never changes" {
+  expect not is_allowed("mali", state => state.lists.put(("tea", "vip"), list_of(["a"])))
 }

@@ -1,0 +1,36 @@
+import server/scenarios
+import ./scenes { open_office, with_server }
+
+test "an upload counts each person once" with scenarios {
+  with_server(() => {
+    office = open_office("tea")
+    reply = office.red.post("{office.path}/lists", `{"name":"VIP","recipients":["b","a","b"]}`)
+    expect reply.status() == 201 and reply.int_at("size") == 2 and reply.int_at("duplicates") == 1
+
+    listed = office.blue.get("{office.path}/lists")
+    expect listed.text_at("lists.0.team") == "red" and listed.int_at("lists.0.size") == 2
+  })
+}
+
+test "an empty list or an email address is refused" with scenarios {
+  with_server(() => {
+    office = open_office("tea")
+    for body in [`{"name":"A","recipients":[]}`, `{"name":"A","recipients":["ann@example.com"]}`] {
+      expect office.red.post("{office.path}/lists", body).status() == 400
+    }
+
+    expect office.red.get("{office.path}/lists").int_at("lists.size") == 0
+  })
+}
+
+test "a list is deleted only by its team or a manager" with scenarios {
+  with_server(() => {
+    office = open_office("tea")
+    for deleter in [office.red, office.manager] {
+      path = "{office.path}/lists/{office.upload("a")}"
+      expect office.blue.delete(path).status() == 403
+      expect deleter.delete(path).status() == 204
+      expect deleter.delete(path).status() == 404
+    }
+  })
+}
