@@ -1,0 +1,134 @@
+// The limits, as they apply to one person.
+
+pub const week = 168h
+const max_gap_minutes = 31 * 24 * 60
+
+// A mailing that's this far from another can't affect it, whatever the limits are.
+pub const reach = 1m * max_gap_minutes
+
+pub type GapMinutes = Int where 0 <= it <= max_gap_minutes
+pub type WeeklyLimit = Int where 1 <= it <= 100
+pub data Limits { min_gap_minutes: GapMinutes, weekly_limit: WeeklyLimit }
+
+fn Limits.gap(self) -> Duration { 1m * @min_gap_minutes }
+
+// Why a person can't have a mailing. Either they get another one at that time, or the week that
+// starts then already has all that they may get.
+pub type Reason = too_close(Moment) | full_week(Moment)
+
+// The times of the mailings that one person gets.
+pub type Inbox { pub readonly times: List<Moment> = [] }
+  claim is_in_order(@times)
+
+// Returns why one more mailing at this time would break the limits, or none if it wouldn't.
+pub fn Inbox.obstacle(self, limits: Limits, at: Moment) -> Reason? {
+  claim match result {
+    none => has_room(@times, limits, at)
+    some(reason) => is_true_reason(reason, @times, limits, at)
+  }
+
+  next = @times.partition_point(time => time <= at)
+  if next > 0 and at - @times[next - 1] < limits.gap() { return :too_close(@times[next - 1]) }
+  if next < @times.size and @times[next] - at < limits.gap() { return :too_close(@times[next]) }
+
+  // Try each run of `limit` mailings that the new one would fall in, or right beside.
+  limit = limits.weekly_limit
+  for first in max(next - limit, 0)..min(next, @times.size - limit) + 1 {
+    start = min(@times[first], at)
+    if max(@times[first + limit - 1], at) - start < week { return :full_week(start) }
+  }
+
+  prove every start: Moment {
+    if is_in_week(at, start) { count_in_week(@times, start) < limit }
+  } by {
+    full_week_has_a_run(@times, start, next, limit)
+  }
+
+  none
+}
+
+// Adds a mailing if the limits allow it, and otherwise returns why they don't.
+pub fn Inbox.admit(edit self, limits: Limits, at: Moment) -> Reason? {
+  claim match result {
+    none => has_room(old @times, limits, at) and is_permutation(@times, old @times + [at])
+    some(reason) => is_true_reason(reason, @times, limits, at) and @times == old @times
+  }
+
+  // No week, wherever it starts, is taken over the limit. One that's already over gains nothing.
+  claim every start: Moment {
+    count_in_week(@times, start) <= max(limits.weekly_limit, count_in_week(old @times, start))
+  }
+
+  if @obstacle(limits, at) is some(reason) { return reason }
+  @record(at)
+  none
+}
+
+// Adds a mailing whatever the limits say, as for one that has already gone.
+pub fn Inbox.record(edit self, at: Moment) {
+  claim is_permutation(@times, old @times + [at])
+  claim every start: Moment {
+    count_in_week(@times, start) == count_in_week(old @times, start) + Int(is_in_week(at, start))
+  }
+
+  @times.insert(@times.partition_point(time => time <= at), at)
+}
+
+// The terms of the claims. They count time for themselves, and don't use the code's constants.
+
+const week_micros = 7 * 24 * 3600 * 1_000_000
+
+spec fn is_in_order(times: [Moment]) -> Bool {
+  every i in 0..times.size {
+    every j in i..times.size { times[i] <= times[j] }
+  }
+}
+
+spec fn is_in_week(time: Moment, start: Moment) -> Bool {
+  0 <= time.micros() - start.micros() < week_micros
+}
+
+spec fn count_in_week(times: [Moment], start: Moment) -> Int {
+  times.count(time => is_in_week(time, start))
+}
+
+spec fn are_too_close(a: Moment, b: Moment, limits: Limits) -> Bool {
+  (a.micros() - b.micros()).abs() < limits.min_gap_minutes * 60 * 1_000_000
+}
+
+spec fn has_room(times: [Moment], limits: Limits, at: Moment) -> Bool {
+  (every time in times { not are_too_close(time, at, limits) }) and every start: Moment {
+    if is_in_week(at, start) { count_in_week(times, start) < limits.weekly_limit }
+  }
+}
+
+spec fn is_true_reason(reason: Reason, times: [Moment], limits: Limits, at: Moment) -> Bool {
+  match reason {
+    :too_close(other) => times.has(other) and are_too_close(other, at, limits)
+    :full_week(start) =>
+      is_in_week(at, start) and count_in_week(times, start) >= limits.weekly_limit
+  }
+}
+
+// If a week holds `limit` of the times, some `limit` neighbors are in it, around any place in it.
+proof fn full_week_has_a_run(times: [Moment], start: Moment, place: Int, limit: Int) {
+  require is_in_order(times), 0 <= place <= times.size, limit >= 1
+  claim if count_in_week(times, start) >= limit
+      and (place == 0 or times[place - 1].micros() < start.micros() + week_micros)
+      and (place == times.size or times[place] >= start) {
+    any first in max(place - limit, 0)..min(place, times.size - limit) + 1 {
+      is_in_week(times[first], start) and is_in_week(times[first + limit - 1], start)
+    }
+  }
+
+  low = times.find_where(time => time >= start) else times.size
+  high = times.find_where(time => time.micros() >= start.micros() + week_micros) else times.size
+  prove low <= high
+  prove times == times[..low] + times[low..high] + times[high..]
+  prove count_in_week(times[..low], start) == 0 and count_in_week(times[high..], start) == 0
+  prove count_in_week(times, start) <= high - low
+  run = max(low, place - limit)
+  prove if low <= place <= high and high - low >= limit {
+    is_in_week(times[run], start) and is_in_week(times[run + limit - 1], start)
+  }
+}
