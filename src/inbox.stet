@@ -1,16 +1,19 @@
 // The limits, as they apply to one person.
 
-pub const week = 168h
+const week = 168h
 const max_gap_minutes = 31 * 24 * 60
 
 // A mailing that's this far from another can't affect it, whatever the limits are.
-pub const reach = 1m * max_gap_minutes
+pub const longest_reach = 1m * max_gap_minutes
 
 pub type GapMinutes = Int where 0 <= it <= max_gap_minutes
 pub type WeeklyLimit = Int where 1 <= it <= 100
 pub data Limits { min_gap_minutes: GapMinutes, weekly_limit: WeeklyLimit }
 
 fn Limits.gap(self) -> Duration { 1m * @min_gap_minutes }
+
+// Under these limits, a mailing that's this far from another can't affect it.
+pub fn Limits.reach(self) -> Duration { max(@gap(), week) }
 
 // Why a person can't have a mailing. Either they get another one at that time, or the week that
 // starts then already has all that they may get.
@@ -19,6 +22,8 @@ pub type Reason = too_close(Moment) | full_week(Moment)
 // The times of the mailings that one person gets.
 pub type Inbox { pub readonly times: List<Moment> = [] }
   claim is_in_order(@times)
+
+pub fn Inbox.new() -> Inbox { Inbox {} }
 
 // Returns why one more mailing at this time would break the limits, or none if it wouldn't.
 pub fn Inbox.obstacle(self, limits: Limits, at: Moment) -> Reason? {

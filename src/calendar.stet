@@ -1,0 +1,113 @@
+// One client's bookings, and who gets each. Nothing here uses the store or the clock.
+import ./audience { Audience }
+import ./inbox { Inbox, Limits }
+import ./outcome { Outcome }
+import ./people { People }
+
+// Each client's quotas. The last two bound the work of sharing out the recipients.
+const max_bookings = 10_000
+const max_unsent_bookings = 1_000
+const max_recent_recipients = 20_000_000
+
+pub type Priority = Int where 1 <= it <= 5  // 5 is the highest.
+
+// Only an open booking's recipients can change. A booking counts as sent from its sending time on.
+// The cases are in the order in which they get their recipients.
+pub type Status = sent | frozen | open
+
+// What a team asks for.
+pub data Mailing { list_id: Text, send_at: Moment, priority: Priority }
+
+// `team` is none if a manager booked it. `number` is higher for later bookings.
+pub data Booking {
+  name: Text,
+  team: Text?,
+  mailing: Mailing,
+  number: Int,
+  status: Status,
+  outcome: Frozen<Outcome>,
+}
+
+pub fn Booking.status_at(self, now: Moment) -> Status {
+  if @mailing.send_at <= now { :sent } else { @status }
+}
+
+// Whether any limits could make it count against a mailing that's still to be sent.
+fn Booking.is_recent(self, now: Moment) -> Bool { now - @mailing.send_at < inbox.longest_reach }
+
+// Of two bookings that contest a recipient, the one with the lower rank keeps them.
+fn Booking.rank(self) -> (Int, Int, Int) { (Int(@status), -@mailing.priority, @number) }
+
+// After a refusal, the calendar may be half changed, so drop it.
+pub type Refusal = no_such_list | in_the_past | over_quota
+
+pub type Calendar {
+  pub readonly now: Moment,
+  pub readonly limits: Limits,
+  pub readonly lists: Map<Text, Frozen<Audience>>,
+  pub readonly bookings: Map<Text, Booking>,
+}
+
+pub fn Calendar.new(
+  now: Moment,
+  limits: Limits,
+  take lists: Map<Text, Frozen<Audience>>,
+  take bookings: Map<Text, Booking>,
+) -> Calendar {
+  for _, edit booking in bookings { booking.status = booking.status_at(now) }
+  Calendar { now, limits, lists, bookings }
+}
+
+pub fn Calendar.booking(self, id: Str) -> read Booking {
+  @bookings.get(id) else panic("there's no such booking")
+}
+
+pub fn Calendar.book(edit self, id: Str, name: Str, team: Text?, mailing: Mailing) {
+  require not @bookings.has(id)
+
+  size = (@lists.get(mailing.list_id) else fail Refusal.no_such_list).size()
+  if mailing.send_at <= @now { fail Refusal.in_the_past }
+  if not @has_room(size) { fail Refusal.over_quota }
+
+  number = (@bookings.map((_, it) => it.number).max() else 0) + 1
+  outcome = Frozen.of(Outcome.of([]))  // until it's allocated
+  @bookings[id] = Booking { name, team, mailing, number, status: :open, outcome }
+  @allocate()
+}
+
+fn Calendar.has_room(self, size: Size) -> Bool {
+  recent = @bookings.map((_, it) => if it.is_recent(@now) { it.outcome.size() } else { 0 }).sum()
+  @bookings.size < max_bookings
+    and @bookings.count((_, it) => it.status is not :sent) < max_unsent_bookings
+    and recent + size <= max_recent_recipients
+}
+
+// The ids of the bookings that are still to be sent, or count against one that is, by rank.
+pub fn Calendar.ranking(self) -> List<Text> {
+  ids = @bookings.filter_map((id, it) => {
+    if @now - it.mailing.send_at < @limits.reach() { some(copy id) } else { none }
+  })
+
+  ids.sorted_by(id => @booking(id).rank())
+}
+
+// Works out every open booking's recipients from scratch, so that none depends on how the calendar
+// came to be as it is. Each booking in turn takes everyone who still has room for it.
+fn Calendar.allocate(edit self) {
+  ranking = @ranking()
+  people = People.of(ranking.map(id => @booking(id).mailing.list_id), @lists)
+  var inboxes = List.filled(people.count, Inbox())
+  for id in ranking {
+    edit booking = @bookings.get(id) else panic("there's no such booking")
+    (on_list, at) = (people.on(booking.mailing.list_id), booking.mailing.send_at)
+    match booking.status {
+      :sent | :frozen => for position, person in on_list {
+        if booking.outcome.includes(position) { inboxes[person].record(at) }
+      }
+      :open => {
+        verdicts = on_list.map(person => inboxes[person].admit(@limits, at))
+        booking.outcome = Frozen.of(Outcome.of(verdicts))
+      }
+    }
+  }
+}

@@ -1,0 +1,72 @@
+import ./audience { Identifier }
+
+fn day(n: Int) -> Moment { Moment.epoch() + 24h * n }
+
+// Each list is named by its people, who are letters.
+fn calendar_of(gap_days: Int, weekly_limit: Int, names: [Str]) -> Calendar {
+  var lists = Map<Text, Frozen<Audience>>()
+  for name in names {
+    lists[name] = Frozen.of(Audience.of(name.char_list().map(letter => Identifier("{letter}"))))
+  }
+
+  Calendar.new(day(0), Limits { min_gap_minutes: gap_days * 1440, weekly_limit }, lists, Map())
+}
+
+fn Calendar.add(edit self, id: Str, list_id: Str, on_day: Int, priority: Priority = 3) {
+  @book(id, id, none, Mailing { list_id, send_at: day(on_day), priority })
+}
+
+fn Calendar.go_to(edit self, now: Moment) { self = Calendar.new(now, @limits, @lists, @bookings) }
+
+fn Calendar.gets(self, id: Str) -> Text {
+  booking = @booking(id)
+  audience = @lists.get(booking.mailing.list_id) else panic("no list")
+  booking.outcome.split(audience).included.join("")
+}
+
+test "only the people who are on both lists are contested, and the first to book keeps them" {
+  var calendar = calendar_of(2, 5, ["abc", "cd"])
+  calendar.add("first", "abc", 11)
+  calendar.add("second", "cd", 10)
+  expect calendar.gets("first") == "abc" and calendar.gets("second") == "d"
+}
+
+test "a higher priority takes a recipient, which can free them for a third mailing" {
+  var calendar = calendar_of(2, 5, ["a"])
+  calendar.add("middle", "a", 11, 3)
+  calendar.add("low", "a", 12, 1)
+  expect calendar.gets("low") == ""
+  calendar.add("high", "a", 10, 5)
+  expect ["high", "middle", "low"].map(id => calendar.gets(id)) == ["a", "", "a"]
+}
+
+test "a mailing that has gone keeps its recipients, and still counts" {
+  var calendar = calendar_of(31, 5, ["a", "ab"])
+  calendar.add("gone", "a", 1, 1)
+  calendar.go_to(day(30))
+  calendar.add("next", "ab", 31, 5)
+  expect calendar.gets("gone") == "a" and calendar.gets("next") == "b"
+}
+
+test "a booking needs a list and a time in the future" {
+  var calendar = calendar_of(0, 1, ["a"])
+  expect calendar.add("x", "b", 1) fails :no_such_list
+  expect calendar.add("x", "a", 0) fails :in_the_past
+}
+
+test "each quota has room up to its number" {
+  (status, on_day, count, size) = each(
+    (Status.sent, -40, 10_000, 1),
+    (Status.open, 1, 1_000, 1),
+    (Status.sent, -30, 2_000, 10_000),
+  )
+
+  var calendar = calendar_of(0, 1, [])
+  mailing = Mailing { list_id: "", send_at: day(on_day), priority: 1 }
+  outcome = Frozen.of(Outcome.of(List.filled(size, none)))
+  booking = Booking { name: "", team: none, mailing, number: 0, status, outcome }
+  for i in 1..count { calendar.bookings["{i}"] = booking }
+  expect calendar.has_room(size)
+  calendar.bookings["last"] = booking
+  expect not calendar.has_room(1)
+}
