@@ -3,6 +3,7 @@
 import error
 import server/http { SignedIn }
 import server/private_rows { Private, Reader }
+import ./calendar { Booking }
 import ./state { admin_role, Client, MailingList, Seat, State }
 
 // Someone who has a seat at one client.
@@ -30,7 +31,7 @@ pub fn Viewer.client_id(self) -> Str { @reader.owner }
 // The key of one of the client's rows.
 pub fn Viewer.key(self, id: Str) -> (Text, Text) { (@client_id(), id) }
 
-pub fn Viewer.open<T: Copy>(self, stored: Private<T>) -> T {
+fn Viewer.open<T: Copy>(self, stored: Private<T>) -> T {
   stored.read(@reader) else panic("a row is under another client's key")
 }
 
@@ -40,6 +41,18 @@ pub fn Viewer.client(self, state: State) -> Client {
 
 pub fn Viewer.list(self, state: State, id: Str) -> MailingList {
   @open(error.found(state.lists.get(@key(id))))
+}
+
+pub fn Viewer.lists(self, state: State) -> List<(Text, MailingList)> {
+  state.lists.all().under(@client_id()).map(row => (row.key().1, @open(row.value())))
+}
+
+pub fn Viewer.booking(self, state: State, id: Str) -> Booking {
+  @open(error.found(state.bookings.get(@key(id))))
+}
+
+pub fn Viewer.bookings(self, state: State) -> List<(Text, Booking)> {
+  state.bookings.all().under(@client_id()).map(row => (row.key().1, @open(row.value())))
 }
 
 // A manager is in no team.

@@ -31,8 +31,7 @@ data ListView is Json { id: Text, name: Text, team: Text?, size: Int }
 data ListsView is Json { lists: List<ListView> }
 
 fn views(state: State, viewer: Viewer) -> List<ListView> {
-  state.lists.all().under(viewer.client_id()).to_list().map((((_, id), stored)) => {
-    row = viewer.open(stored)
+  viewer.lists(state).map(((id, row)) => {
     ListView { id, name: row.name, team: row.team, size: row.audience.size() }
   })
 }
@@ -73,7 +72,14 @@ fn delete(caller: SignedIn<Text>, request: Request, client: Str, id: Str) -> Res
   database.write(request, caller, (state, _) => {
     viewer = access.viewer_for(state, caller, client)
     viewer.require_team(viewer.list(state, id).team)
+    if viewer.bookings(state).any(((_, booking)) => booking.mailing.list_id == id) {
+      fail error.conflict("A booking uses this list.", code: "list_in_use")
+    }
+
     state.lists.remove(viewer.key(id))
+
+    // A booking of this list may have been planned, and not yet saved.
+    state.clients.put(client, Private(client, viewer.client(state).revised()))
     http.empty(204)
   })
 }

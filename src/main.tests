@@ -2,11 +2,12 @@
 import server/access_test { Customer }
 import server/request_search
 import server/scenarios
-import ./scenes { add_planner, log_in, open_office, with_server }
+import ./scenes { add_planner, log_in, march, open_office, with_server }
 
 fn set_up_customer(name: Str) -> Customer {
   office = open_office(name)
   _ = office.upload("{name}-a {name}-b")
+  _ = office.book(office.upload("{name}-b {name}-c"), march(10))
   spare = add_planner(office.manager, office.path, "{name}-spare", "red")
   removal = office.manager.new_request("DELETE", "{office.path}/people/{name}-spare", "")
   Customer {

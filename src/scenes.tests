@@ -1,7 +1,7 @@
 // Helpers for the tests that run the real server on a simulated network, disk and clock. A scene
 // starts on Monday 2027-03-01, just after 16:00 in Bangkok.
 import json
-import server/scenarios { TestClient, anonymous, as_user }
+import server/scenarios { Reply, TestClient, anonymous, as_user }
 import ./main
 
 pub fn with_server(scene: fn()) {
@@ -45,3 +45,22 @@ pub fn Office.upload(self, people: Str) -> Text {
   body = json.object().put("name", people).put("recipients", ids).finish()
   @red.post("{@path}/lists", body).text_at("id")
 }
+
+// 10:00 in Bangkok, on that day of March.
+pub fn march(date: Int) -> Text { "2027-03-{date.zero_pad(2)}T10:00:00+07:00" }
+
+pub fn booking_body(list: Str, send_at: Str, priority: Int = 3) -> Text {
+  json.object()
+    .put("name", "Sale")
+    .put("list", list)
+    .put("send_at", send_at)
+    .put("priority", priority)
+    .finish()
+}
+
+// Books for the red team.
+pub fn Office.book(self, list: Str, send_at: Str, priority: Int = 3) -> Reply {
+  @red.post("{@path}/bookings", booking_body(list, send_at, priority))
+}
+
+pub fn Office.path_of(self, booked: Reply) -> Text { "{@path}/bookings/{booked.text_at("id")}" }

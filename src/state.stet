@@ -4,6 +4,8 @@ import server/private_rows { Private }
 import server/saved_state { Tx }
 import server/store
 import ./audience { Audience }
+import ./calendar { Booking }
+import ./inbox { Limits }
 
 // The role of the agency's admin in server/members. Everyone else has 0.
 pub const admin_role = 1
@@ -11,7 +13,14 @@ pub const admin_role = 1
 pub type Name = Text
   where not it.is_blank() and it.char_count() <= 200, "must have 1 to 200 characters"
 
-pub data Client { name: Name }
+// `revision` goes up with each change that could spoil a plan for its calendar (changes.stet).
+pub data Client {
+  name: Name,
+  limits: Limits = Limits { min_gap_minutes: 24 * 60, weekly_limit: 3 },
+  revision: Int = 0,
+}
+
+pub fn Client.revised(self) -> Client { Client { ..self, revision: @revision + 1 } }
 
 // What a member is to one client. A planner works for the team with that name.
 pub type Seat = manager | planner(Name)
@@ -31,6 +40,7 @@ pub type State {
   pub clients: store.Table<Text, Private<Client>> = store.Table(),
   pub seats: store.Table<(Text, Text), Seat, store.InMemory, SeatIndexes> = store.Table(),
   pub lists: store.Table<(Text, Text), Private<MailingList>> = store.Table(),
+  pub bookings: store.Table<(Text, Text), Private<Booking>> = store.Table(),
 }
 
 pub State is store.Tables
@@ -47,7 +57,8 @@ pub State is saved_state.Stored {
 
   // This runs after every change, whichever route made it. If a rule is broken, nothing is saved.
   fn rules(before: State, after: State, edit tx: Tx) {
-    State { clients, seats, lists } = after  // A new table won't compile until it's listed here.
+    // A new table won't compile until it's listed here.
+    State { clients, seats, lists, bookings } = after
 
     added_by_admin = clients.all_changes(before.clients, (id, _, _) => {
       before.clients.has(id) or tx.role >= admin_role
@@ -69,5 +80,11 @@ pub State is saved_state.Stored {
 
     lists_are_fixed = lists.all_changes(before.lists, (_, was, now) => was is none or now is none)
     tx.guard_rule("a list never changes", lists_are_fixed)
+
+    own_bookings = bookings.all_changes(before.bookings, ((client, _), _, _) => {
+      before.seat_of(tx.user_id, tx.role, client) is not none
+    })
+
+    tx.guard_rule("only a client's people change its bookings", own_bookings)
   }
 }

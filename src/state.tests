@@ -1,6 +1,8 @@
 // These tests break each rule in `State.rules` on purpose. The routes never do, so nothing else
 // would notice if a rule were weakened or removed.
 import ./audience { Identifier }
+import ./calendar { Mailing, Status }
+import ./outcome { Outcome }
 
 // The client "tea" has the manager Mali and the planner Pim.
 fn office() -> State {
@@ -14,6 +16,16 @@ fn office() -> State {
 
 fn list_of(ids: List<Identifier>) -> Private<MailingList> {
   Private("tea", MailingList { name: "VIP", team: none, audience: Frozen.of(Audience.of(ids)) })
+}
+
+fn booking_of(status: Status) -> Booking {
+  mailing = Mailing { list_id: "vip", send_at: Moment.epoch() + 1h, priority: 3 }
+  outcome = Frozen.of(Outcome.of([none, none]))
+  Booking { name: "Sale", team: "red", mailing, number: 1, status, outcome }
+}
+
+fn put(edit state: State, id: Str, booking: Booking) {
+  state.bookings.put(("tea", id), Private("tea", booking))
 }
 
 fn is_allowed(member: Str, make_edit: fn(edit State)) -> Bool {
@@ -42,4 +54,9 @@ test "only a client's people change its lists" {
 
 test "a list never changes" {
   expect not is_allowed("mali", state => state.lists.put(("tea", "vip"), list_of(["a"])))
+}
+
+test "only a client's people change its bookings" {
+  expect is_allowed("pim", state => put(edit state, "new", booking_of(:open)))
+  expect not is_allowed("stranger", state => put(edit state, "new", booking_of(:open)))
 }

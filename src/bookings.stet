@@ -1,0 +1,63 @@
+// The routes for bookings.
+import error
+import json { Json }
+import time { Timestamp }
+import uuid
+import server/http { Created, Reply, Request, Response, SignedIn }
+import server/verbs { Verbs }
+import ./access
+import ./calendar { Mailing, Priority, Refusal }
+import ./changes
+import ./state { database, Name }
+import ./views { BookingView }
+
+pub fn add_routes(edit router: http.Router<Text>) {
+  router.read("GET /clients/:client/bookings", list)
+  router.read("GET /clients/:client/bookings/:id", show)
+  router.with(changes.limits_for_work, group => {
+    group.write("POST /clients/:client/bookings", book)
+  })
+}
+
+data Period is http.Query { from: Timestamp?, before: Timestamp? }
+data BookingsView is Json { bookings: List<BookingView> }
+
+fn Period.has(self, moment: Moment) -> Bool {
+  (@from?.moment() else moment) <= moment and not (@before is some(end) and end.moment() <= moment)
+}
+
+fn list(caller: SignedIn<Text>, request: Request, client: Str, period: Period) -> BookingsView {
+  now = Clock.now()
+  database.read(request, state => {
+    var found = access.viewer_for(state, caller, client).bookings(state)
+    found.retain(((_, booking)) => period.has(booking.mailing.send_at))
+    found.sort_by(((_, booking)) => (booking.mailing.send_at, booking.number))
+    BookingsView { bookings: found.map(((id, booking)) => views.of_booking(id, booking, now)) }
+  })
+}
+
+fn show(caller: SignedIn<Text>, request: Request, client: Str, id: Str) -> BookingView {
+  now = Clock.now()
+  database.read(request, state => {
+    views.of_booking(id, access.viewer_for(state, caller, client).booking(state, id), now)
+  })
+}
+
+data NewBooking is Json { name: Name, list: Text, send_at: Timestamp, priority: Priority = 3 }
+
+fn book(caller: SignedIn<Text>, request: Request, client: Str, new: NewBooking) -> Response {
+  id = "{uuid.v4(Random.bytes(16))}"
+  mailing = Mailing { list_id: new.list, send_at: new.send_at.moment(), priority: new.priority }
+  changes.change(caller, request, client, (viewer, calendar) => {
+    calendar.book(id, new.name, viewer.team(), mailing) catch refusal { fail refused(refusal) }
+    Created(views.of_booking(id, calendar.booking(id), calendar.now)).respond()
+  })
+}
+
+fn refused(refusal: Refusal) -> error.Error {
+  match refusal {
+    :no_such_list => error.new(404, "This client has no such list.", code: "no_such_list")
+    :in_the_past => error.bad_request("The sending time has passed.", code: "in_the_past")
+    :over_quota => error.conflict("This client's calendar is full.", code: "quota")
+  }
+}

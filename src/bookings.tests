@@ -1,0 +1,62 @@
+import server/scenarios { day, wait }
+import ./scenes { march, open_office, with_server }
+
+test "a booking is answered in Bangkok's time" with scenarios {
+  with_server(() => {
+    office = open_office("tea")
+    booked = office.book(office.upload("a b"), "2027-03-09T20:00:00Z")
+    expect booked.status() == 201 and booked.text_at("send_at") == "2027-03-10T03:00:00+07:00"
+    expect booked.int_at("included") == 2 and booked.text_at("team") == "red"
+    expect office.blue.get(office.path_of(booked)).body == booked.body
+  })
+}
+
+test "a higher priority takes the contested recipients from an earlier booking" with scenarios {
+  with_server(() => {
+    office = open_office("tea")
+    low = office.book(office.upload("a b c"), march(10), 1)
+    high = office.book(office.upload("c d"), march(10), 5)
+    expect high.int_at("included") == 2
+    now = office.red.get(office.path_of(low))
+    expect now.int_at("included") == 2 and now.int_at("omitted") == 1
+  })
+}
+
+test "the calendar is in order of time, and can be narrowed" with scenarios {
+  with_server(() => {
+    office = open_office("tea")
+    list = office.upload("a")
+    for date in [20, 2, 10] { _ = office.book(list, march(date)) }
+    wait(day)
+
+    all = office.blue.get("{office.path}/bookings")
+    expect [0, 1, 2].map(i => all.text_at("bookings.{i}.send_at")) == [2, 10, 20].map(march)
+    expect all.text_at("bookings.0.status") == "sent" and all.text_at("bookings.1.status") == "open"
+
+    period = "from=2027-03-10T03:00:00Z&before=2027-03-20T03:00:00Z"
+    some_days = office.blue.get("{office.path}/bookings?{period}")
+    expect some_days.int_at("bookings.size") == 1 and some_days.contains(march(10))
+  })
+}
+
+test "a booking needs one of the client's lists, and a future time with an offset" with scenarios {
+  with_server(() => {
+    office = open_office("tea")
+    list = office.upload("a")
+    expect office.book(open_office("silk").upload("a"), march(10)).text_at("error")
+      == "no_such_list"
+    expect office.book(list, march(1)).text_at("error") == "in_the_past"
+    expect office.book(list, "2027-03-10T10:00:00").status() == 400
+    expect office.book(list, march(10), 6).status() == 400
+    expect office.red.get("{office.path}/bookings").int_at("bookings.size") == 0
+  })
+}
+
+test "a list can't be deleted while a booking uses it" with scenarios {
+  with_server(() => {
+    office = open_office("tea")
+    list = office.upload("a")
+    _ = office.book(list, march(10))
+    expect office.red.delete("{office.path}/lists/{list}").text_at("error") == "list_in_use"
+  })
+}
