@@ -1,5 +1,6 @@
 // The routes for bookings.
 import error
+import format
 import json { Json }
 import time { Timestamp }
 import uuid
@@ -9,13 +10,14 @@ import ./access
 import ./calendar { Mailing, Priority, Refusal }
 import ./changes
 import ./state { database, Name }
-import ./views { BookingView }
+import ./views { BookingView, SplitView }
 
 pub fn add_routes(edit router: http.Router<Text>) {
   router.read("GET /clients/:client/bookings", list)
   router.read("GET /clients/:client/bookings/:id", show)
   router.with(changes.limits_for_work, group => {
     group.write("POST /clients/:client/bookings", book)
+    group.read("GET /clients/:client/bookings/:id/recipients", recipients)
   })
 }
 
@@ -40,6 +42,21 @@ fn show(caller: SignedIn<Text>, request: Request, client: Str, id: Str) -> Booki
   now = Clock.now()
   database.read(request, state => {
     views.of_booking(id, access.viewer_for(state, caller, client).booking(state, id), now)
+  })
+}
+
+data RecipientsView is Json { is_final: Bool, split: format.Flat<SplitView> }
+
+fn recipients(caller: SignedIn<Text>, request: Request, client: Str, id: Str) -> RecipientsView {
+  now = changes.settled_now(caller, client)
+  database.read(request, state => {
+    viewer = access.viewer_for(state, caller, client)
+    booking = viewer.booking(state, id)
+    split = booking.outcome.split(viewer.list(state, booking.mailing.list_id).audience)
+    RecipientsView {
+      is_final: booking.status_at(now) is not :open,
+      split: format.Flat(views.of_split(split)),
+    }
   })
 }
 

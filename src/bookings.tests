@@ -1,4 +1,5 @@
-import server/scenarios { day, wait }
+import tasks
+import server/scenarios { day, set_disk_fault, wait }
 import ./scenes { march, open_office, with_server }
 
 test "a booking is answered in Bangkok's time" with scenarios {
@@ -58,5 +59,44 @@ test "a list can't be deleted while a booking uses it" with scenarios {
     list = office.upload("a")
     _ = office.book(list, march(10))
     expect office.red.delete("{office.path}/lists/{list}").text_at("error") == "list_in_use"
+  })
+}
+
+test "each person who is left out has a reason" with scenarios {
+  with_server(() => {
+    office = open_office("tea")
+    _ = office.book(office.upload("near"), "2027-03-10T18:00:00+07:00")
+    busy = office.upload("busy")
+    for date in [6, 8, 12] { _ = office.book(busy, march(date)) }
+
+    booked = office.book(office.upload("near free busy"), march(10))
+    reply = office.blue.get("{office.path_of(booked)}/recipients")
+    expect reply.json_at("is_final") == "false" and reply.json_at("included") == `["free"]`
+    expect reply.int_at("omitted.size") == 2
+    expect reply.json_at("omitted.0")
+      == `{"id":"busy","reason":"weekly_limit","full_week_from":"2027-03-06T10:00:00+07:00"}`
+    expect reply.json_at("omitted.1")
+      == `{"id":"near","reason":"minimum_gap","other_mailing_at":"2027-03-10T18:00:00+07:00"}`
+  })
+}
+
+test "a list isn't called final while a change to it is still being saved" with scenarios {
+  with_server(() => {
+    office = open_office("tea")
+    list = office.upload("a")
+    due = Moment.from_ms(scenarios.checkpoint().at) + 2s
+    recipients = "{office.path_of(office.book(list, "{due}", 1))}/recipients"
+
+    set_disk_fault(:slow(4s))
+    (high, seen) = tasks.all(
+      () => office.book(list, "{due + 1h}", 5),
+      () => {
+        wait(3s)
+        office.blue.get(recipients)
+      },
+    )
+
+    expect high.int_at("included") == 1
+    expect seen.json_at("is_final") == "true" and seen.json_at("included") == "[]"
   })
 }

@@ -36,6 +36,12 @@ pub fn in_turn<R: Any>(caller: SignedIn<Text>, client: Str, f: fn() -> R fails e
   }
 }
 
+// The time, once no change is on its way to the disk. A booking that's due by then is final in any
+// later read, whereas a change that began just before it came due could otherwise still land.
+pub fn settled_now(caller: SignedIn<Text>, client: Str) -> Moment {
+  in_turn(caller, client, () => Clock.now().round_down(1ms))  // as `tx.now` is
+}
+
 pub fn load(state: State, viewer: Viewer, now: Moment) -> Calendar {
   lists = Map.of(viewer.lists(state), ((id, row)) => (id, row.audience))
   Calendar(now, viewer.client(state).limits, lists, Map.of_pairs(viewer.bookings(state)))
