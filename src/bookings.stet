@@ -17,6 +17,8 @@ pub fn add_routes(edit router: http.Router<Text>) {
   router.read("GET /clients/:client/bookings/:id", show)
   router.with(changes.limits_for_work, group => {
     group.write("POST /clients/:client/bookings", book)
+    group.write("POST /clients/:client/bookings/:id/freeze", freeze)
+    group.write("DELETE /clients/:client/bookings/:id", delete)
     group.read("GET /clients/:client/bookings/:id/recipients", recipients)
   })
 }
@@ -71,10 +73,32 @@ fn book(caller: SignedIn<Text>, request: Request, client: Str, new: NewBooking) 
   })
 }
 
+fn freeze(caller: SignedIn<Text>, request: Request, client: Str, id: Str) -> Response {
+  changes.change(caller, request, client, (viewer, calendar) => {
+    viewer.require_team(error.found(calendar.bookings.get(id)).team)
+    calendar.freeze(id)
+    http.json_of(200, views.of_booking(id, calendar.booking(id), calendar.now))
+  })
+}
+
+fn delete(caller: SignedIn<Text>, request: Request, client: Str, id: Str) -> Response {
+  changes.change(caller, request, client, (viewer, calendar) => {
+    viewer.require_team(error.found(calendar.bookings.get(id)).team)
+    calendar.remove(id) catch refusal { fail refused(refusal) }
+    http.empty(204)
+  })
+}
+
 fn refused(refusal: Refusal) -> error.Error {
   match refusal {
     :no_such_list => error.new(404, "This client has no such list.", code: "no_such_list")
     :in_the_past => error.bad_request("The sending time has passed.", code: "in_the_past")
     :over_quota => error.conflict("This client's calendar is full.", code: "quota")
+    :still_counts => {
+      error.conflict(
+        "A sent mailing is kept for 31 days, to count toward the limits.",
+        code: "sent",
+      )
+    }
   }
 }

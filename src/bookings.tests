@@ -1,5 +1,5 @@
 import tasks
-import server/scenarios { day, set_disk_fault, wait }
+import server/scenarios { day, move_clock, set_disk_fault, wait }
 import ./scenes { march, open_office, with_server }
 
 test "a booking is answered in Bangkok's time" with scenarios {
@@ -98,5 +98,48 @@ test "a list isn't called final while a change to it is still being saved" with 
 
     expect high.int_at("included") == 1
     expect seen.json_at("is_final") == "true" and seen.json_at("included") == "[]"
+  })
+}
+
+test "only its team or a manager freezes or cancels a booking" with scenarios {
+  with_server(() => {
+    office = open_office("tea")
+    list = office.upload("a")
+    for allowed in [office.red, office.manager] {
+      path = office.path_of(office.book(list, march(10)))
+      expect office.blue.post("{path}/freeze", "").status() == 403
+      expect office.blue.delete(path).status() == 403
+      expect allowed.post("{path}/freeze", "").text_at("status") == "frozen"
+      expect office.blue.get("{path}/recipients").json_at("is_final") == "true"
+      expect allowed.delete(path).status() == 204
+      expect allowed.delete(path).status() == 404
+    }
+  })
+}
+
+test "a list freezes at its sending time, and stays so if the clock is set back" with scenarios {
+  with_server(() => {
+    office = open_office("tea")
+    list = office.upload("a")
+    path = office.path_of(office.book(list, march(2), 1))
+    move_clock(day)
+    expect office.book(list, "2027-03-02T20:00:00+07:00", 5).int_at("included") == 0
+    expect office.red.delete(path).text_at("error") == "sent"
+
+    move_clock(-day)
+    expect office.book(list, march(2), 5).int_at("included") == 0
+    expect office.red.get(path).int_at("included") == 1
+  })
+}
+
+test "a sent booking and its list can be deleted after 31 days" with scenarios {
+  with_server(() => {
+    office = open_office("tea")
+    list = office.upload("a")
+    path = office.path_of(office.book(list, march(2)))
+    move_clock(day * 32)
+    planner = scenes.log_in("tea-red")
+    expect planner.delete(path).status() == 204
+    expect planner.delete("{office.path}/lists/{list}").status() == 204
   })
 }

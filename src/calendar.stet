@@ -33,13 +33,13 @@ pub fn Booking.status_at(self, now: Moment) -> Status {
 }
 
 // Whether any limits could make it count against a mailing that's still to be sent.
-fn Booking.is_recent(self, now: Moment) -> Bool { now - @mailing.send_at < inbox.longest_reach }
+pub fn Booking.is_recent(self, now: Moment) -> Bool { now - @mailing.send_at < inbox.longest_reach }
 
 // Of two bookings that contest a recipient, the one with the lower rank keeps them.
 fn Booking.rank(self) -> (Int, Int, Int) { (Int(@status), -@mailing.priority, @number) }
 
 // After a refusal, the calendar may be half changed, so drop it.
-pub type Refusal = no_such_list | in_the_past | over_quota
+pub type Refusal = no_such_list | in_the_past | over_quota | still_counts
 
 pub type Calendar {
   pub readonly now: Moment,
@@ -80,6 +80,21 @@ fn Calendar.has_room(self, size: Size) -> Bool {
   @bookings.size < max_bookings
     and @bookings.count((_, it) => it.status is not :sent) < max_unsent_bookings
     and recent + size <= max_recent_recipients
+}
+
+// Nobody's recipients change: the booking keeps only those who had room for it beside all the
+// others.
+pub fn Calendar.freeze(edit self, id: Str) {
+  edit booking = @bookings.get(id) else panic("there's no such booking")
+  if booking.status is :open { booking.status = :frozen }
+}
+
+// Cancels a booking that hasn't been sent, or forgets one that can no longer count.
+pub fn Calendar.remove(edit self, id: Str) {
+  is_sent = @booking(id).status is :sent
+  if is_sent and @booking(id).is_recent(@now) { fail Refusal.still_counts }
+  @bookings.swap_remove(id)
+  if not is_sent { @allocate() }
 }
 
 // The ids of the bookings that are still to be sent, or count against one that is, by rank.

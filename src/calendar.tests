@@ -70,3 +70,32 @@ test "each quota has room up to its number" {
   calendar.bookings["last"] = booking
   expect not calendar.has_room(1)
 }
+
+test "a frozen list neither loses recipients nor gains them" {
+  var calendar = calendar_of(2, 5, ["a", "ab", "b"])
+  calendar.add("rival", "a", 10, 3)
+  calendar.add("frozen", "ab", 10, 1)
+  calendar.freeze("frozen")
+  calendar.add("urgent", "b", 10, 5)
+  calendar.remove("rival")
+  expect calendar.gets("frozen") == "b" and calendar.gets("urgent") == ""
+}
+
+test "canceling a booking gives its recipients back" {
+  var calendar = calendar_of(2, 5, ["ab"])
+  calendar.add("first", "ab", 10)
+  calendar.add("second", "ab", 11)
+  calendar.freeze("first")
+  calendar.remove("first")
+  expect calendar.gets("second") == "ab"
+}
+
+test "a sent booking is kept for as long as any limits could count it" {
+  var calendar = calendar_of(0, 1, ["a"])
+  calendar.add("gone", "a", 1)
+  calendar.go_to(each(day(1), day(32) - 1us))
+  expect calendar.remove("gone") fails :still_counts
+  calendar.go_to(day(32))
+  calendar.remove("gone")
+  expect calendar.bookings.is_empty()
+}

@@ -48,30 +48,42 @@ pub fn load(state: State, viewer: Viewer, now: Moment) -> Calendar {
 }
 
 // What to save, and what that was worked out from.
-data Plan { seat: Seat, client: Client, bookings: List<(Text, Booking)>, response: Response }
+data Plan {
+  now: Moment,
+  seat: Seat,
+  client: Client,
+  changed: List<(Text, Booking)>,
+  removed: List<(Text, Booking)>,
+  response: Response,
+}
 
 fn plan_change(state: State, viewer: Viewer, now: Moment, decide: Decide) -> Plan {
   var calendar = load(state, viewer, now)
   response = decide(viewer, edit calendar)
-  stored = Map.of_pairs(viewer.bookings(state))
-  bookings = calendar.bookings.filter_map((id, booking) => {
-    if stored.get(id) == some(booking) { none } else { some((copy id, copy booking)) }
+  stored = viewer.bookings(state)
+  before = Map.of_pairs(stored)
+  changed = calendar.bookings.filter_map((id, booking) => {
+    if before.get(id) == some(booking) { none } else { some((copy id, copy booking)) }
   })
 
-  Plan { seat: viewer.seat, client: viewer.client(state), bookings, response }
+  removed = stored.filter(((id, _)) => not calendar.bookings.has(id))
+  Plan { now, seat: viewer.seat, client: viewer.client(state), changed, removed, response }
 }
 
 // It doesn't if the client's data has changed since, or a booking that it changes has come due.
 fn Plan.still_holds(self, state: State, viewer: Viewer, now: Moment) -> Bool {
   viewer.seat == @seat
     and viewer.client(state).revision == @client.revision
-    and @bookings.all(((_, booking)) => booking.status_at(now) == booking.status)
+    and (@changed + @removed).all(
+      ((_, booking)) => booking.status_at(now) == booking.status_at(@now)
+    )
 }
 
 fn Plan.save(self, edit state: State, viewer: Viewer) {
   owner = viewer.client_id()
   state.clients.put(owner, Private(owner, @client.revised()))
-  for (id, booking) in @bookings { state.bookings.put(viewer.key(id), Private(owner, booking)) }
+  for (id, booking) in @changed { state.bookings.put(viewer.key(id), Private(owner, booking)) }
+  for (id, _) in @removed { state.bookings.remove(viewer.key(id)) }
 }
 
 // Edits the calendar and returns the response. If it fails or returns a 4xx, nothing is saved.

@@ -19,7 +19,7 @@ import ./lists
 import ./state { admin_role, database }
 
 // With the claim in access.stet, a client's rows can only be read for someone who has a seat there.
-claim never uses private_rows.read_as except [access.viewer_for]
+claim never uses private_rows.read_as except [access.viewer_for, state.State.rules]
 
 fn add_routes(edit router: http.Router<Text>) {
   accounts.add_routes(edit router)

@@ -52,6 +52,17 @@ pub fn State.seat_of(self, member: Str, role: Int, client: Str) -> Seat? {
   if role >= admin_role { :manager } else { @seats.get((client, member)) }
 }
 
+fn may_become(was: Booking, new: Booking?, now: Moment) -> Bool {
+  status = was.status_at(now)
+  match new {
+    none => status is not :sent or not was.is_recent(now)
+    some(booking) => status is :open
+      or (booking.status is not :open
+        and booking.mailing == was.mailing
+        and booking.outcome == was.outcome)
+  }
+}
+
 pub State is saved_state.Stored {
   keeps_members = true
 
@@ -86,5 +97,25 @@ pub State is saved_state.Stored {
     })
 
     tx.guard_rule("only a client's people change its bookings", own_bookings)
+
+    frozen_stay = bookings.all_changes(before.bookings, ((client, _), was, now) => {
+      reader = private_rows.read_as(client)
+      old_row = was?.read(reader) else return true
+      may_become(old_row, now?.read(reader), tx.now)
+    })
+
+    tx.guard_rule(
+      "a frozen list never changes, and a sent one is kept while it counts",
+      frozen_stay,
+    )
+
+    cover_lists = bookings.all_changes(before.bookings, ((client, _), _, now) => {
+      reader = private_rows.read_as(client)
+      booking = now?.read(reader) else return true
+      list = lists.get((client, booking.mailing.list_id)) else return false
+      list.read(reader)?.audience.size() == booking.outcome.size()
+    })
+
+    tx.guard_rule("a booking has a verdict for each person on its list", cover_lists)
   }
 }

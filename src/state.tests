@@ -11,6 +11,7 @@ fn office() -> State {
   state.seats.put(("tea", "mali"), :manager)
   state.seats.put(("tea", "pim"), :planner("red"))
   state.lists.put(("tea", "vip"), list_of(["a", "b"]))
+  for status in Status.all { put(edit state, status.name, booking_of(status)) }
   state
 }
 
@@ -59,4 +60,19 @@ test "a list never changes" {
 test "only a client's people change its bookings" {
   expect is_allowed("pim", state => put(edit state, "new", booking_of(:open)))
   expect not is_allowed("stranger", state => put(edit state, "new", booking_of(:open)))
+}
+
+test "a frozen list never changes, and a sent one is kept while it counts" {
+  status = each(Status.all)
+  reduced = Frozen.of(Outcome.of([none, :too_close(Moment.epoch())]))
+  changed = Booking { ..booking_of(status), outcome: reduced }
+  expect is_allowed("mali", state => put(edit state, status.name, changed)) == (status is :open)
+  expect not is_allowed("mali", state => put(edit state, "frozen", booking_of(:open)))
+  expect is_allowed("mali", state => state.bookings.remove(("tea", status.name)))
+    == (status is not :sent)
+}
+
+test "a booking has a verdict for each person on its list" {
+  short = Booking { ..booking_of(:open), outcome: Frozen.of(Outcome.of([none])) }
+  expect not is_allowed("mali", state => put(edit state, "new", short))
 }
