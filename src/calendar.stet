@@ -41,6 +41,9 @@ fn Booking.rank(self) -> (Int, Int, Int) { (Int(@status), -@mailing.priority, @n
 // After a refusal, the calendar may be half changed, so drop it.
 pub type Refusal = no_such_list | in_the_past | over_quota | still_counts
 
+// This booking is frozen and unsent, and its recipients don't fit the limits.
+pub data FrozenConflict { booking: Text }
+
 pub type Calendar {
   pub readonly now: Moment,
   pub readonly limits: Limits,
@@ -72,7 +75,7 @@ pub fn Calendar.book(edit self, id: Str, name: Str, team: Text?, mailing: Mailin
   number = (@bookings.map((_, it) => it.number).max() else 0) + 1
   outcome = Frozen.of(Outcome.of([]))  // until it's allocated
   @bookings[id] = Booking { name, team, mailing, number, status: :open, outcome }
-  @allocate()
+  @reallocate()
 }
 
 fn Calendar.has_room(self, size: Size) -> Bool {
@@ -94,7 +97,13 @@ pub fn Calendar.remove(edit self, id: Str) {
   is_sent = @booking(id).status is :sent
   if is_sent and @booking(id).is_recent(@now) { fail Refusal.still_counts }
   @bookings.swap_remove(id)
-  if not is_sent { @allocate() }
+  if not is_sent { @reallocate() }
+}
+
+// Fails with a FrozenConflict if only changing a frozen list could meet the new limits.
+pub fn Calendar.set_limits(edit self, limits: Limits) {
+  @limits = limits
+  @allocate()
 }
 
 // The ids of the bookings that are still to be sent, or count against one that is, by rank.
@@ -104,6 +113,10 @@ pub fn Calendar.ranking(self) -> List<Text> {
   })
 
   ids.sorted_by(id => @booking(id).rank())
+}
+
+fn Calendar.reallocate(edit self) {
+  @allocate() catch FrozenConflict(_) { panic("a frozen list fits until the limits change") }
 }
 
 // Works out every open booking's recipients from scratch, so that none depends on how the calendar
@@ -116,8 +129,13 @@ fn Calendar.allocate(edit self) {
     edit booking = @bookings.get(id) else panic("there's no such booking")
     (on_list, at) = (people.on(booking.mailing.list_id), booking.mailing.send_at)
     match booking.status {
-      :sent | :frozen => for position, person in on_list {
+      :sent => for position, person in on_list {
         if booking.outcome.includes(position) { inboxes[person].record(at) }
+      }
+      :frozen => for position, person in on_list {
+        if booking.outcome.includes(position) and inboxes[person].admit(@limits, at) is not none {
+          fail FrozenConflict { booking: id }
+        }
       }
       :open => {
         verdicts = on_list.map(person => inboxes[person].admit(@limits, at))

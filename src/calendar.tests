@@ -99,3 +99,27 @@ test "a sent booking is kept for as long as any limits could count it" {
   calendar.remove("gone")
   expect calendar.bookings.is_empty()
 }
+
+test "new limits reduce and restore the open bookings" {
+  var calendar = calendar_of(0, 2, ["a"])
+  calendar.add("first", "a", 10)
+  calendar.add("second", "a", 16)
+  calendar.set_limits(Limits { min_gap_minutes: 0, weekly_limit: 1 })
+  expect calendar.gets("first") == "a" and calendar.gets("second") == ""
+  calendar.set_limits(Limits { min_gap_minutes: 0, weekly_limit: 2 })
+  expect calendar.gets("second") == "a"
+}
+
+test "limits that a frozen list would break are refused until it has gone" {
+  strict = Limits { min_gap_minutes: 0, weekly_limit: 1 }
+  var calendar = calendar_of(0, 2, ["a"])
+  calendar.add("first", "a", 10)
+  calendar.add("second", "a", 16)
+  calendar.freeze("second")
+  calendar.go_to(day(10))
+
+  var early = copy calendar
+  expect early.set_limits(strict) fails FrozenConflict { booking: "second" }
+  calendar.go_to(day(16))
+  calendar.set_limits(strict)
+}

@@ -36,10 +36,13 @@ pub fn in_turn<R: Any>(caller: SignedIn<Text>, client: Str, f: fn() -> R fails e
   }
 }
 
+// In whole milliseconds, like `tx.now`, so that a later change never has an earlier time.
+fn clock_now() -> Moment { Clock.now().round_down(1ms) }
+
 // The time, once no change is on its way to the disk. A booking that's due by then is final in any
 // later read, whereas a change that began just before it came due could otherwise still land.
 pub fn settled_now(caller: SignedIn<Text>, client: Str) -> Moment {
-  in_turn(caller, client, () => Clock.now().round_down(1ms))  // as `tx.now` is
+  in_turn(caller, client, clock_now)
 }
 
 pub fn load(state: State, viewer: Viewer, now: Moment) -> Calendar {
@@ -67,7 +70,8 @@ fn plan_change(state: State, viewer: Viewer, now: Moment, decide: Decide) -> Pla
   })
 
   removed = stored.filter(((id, _)) => not calendar.bookings.has(id))
-  Plan { now, seat: viewer.seat, client: viewer.client(state), changed, removed, response }
+  client = Client { ..viewer.client(state), limits: calendar.limits }
+  Plan { now, seat: viewer.seat, client, changed, removed, response }
 }
 
 // It doesn't if the client's data has changed since, or a booking that it changes has come due.
@@ -108,7 +112,7 @@ pub fn change(caller: SignedIn<Text>, request: Request, client: Str, decide: Dec
 }
 
 fn attempt(caller: SignedIn<Text>, request: Request, client: Str, decide: Decide) -> Response {
-  now = Clock.now()
+  now = clock_now()
   plan = database.read(request, state => {
     plan_change(state, access.viewer_for(state, caller, client), now, decide)
   }) catch refusal {

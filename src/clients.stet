@@ -5,6 +5,9 @@ import server/http { Created, Reply, Request, Response, SignedIn, Staff }
 import server/private_rows { Private }
 import server/verbs { Verbs }
 import ./access { Viewer }
+import ./calendar { FrozenConflict }
+import ./changes
+import ./inbox { Limits }
 import ./state { Client, database, Name, Seat, State }
 
 pub fn add_routes(edit router: http.Router<Text>) {
@@ -14,13 +17,19 @@ pub fn add_routes(edit router: http.Router<Text>) {
   router.read("GET /clients/:client/people", list_people)
   router.write("PUT /clients/:client/people/:name", give_seat)
   router.write("DELETE /clients/:client/people/:name", remove_seat)
+  router.with(
+    changes.limits_for_work,
+    group => group.write("PUT /clients/:client/limits", set_limits),
+  )
 }
 
 data NewClient is Json { name: Name }
-data ClientView is Json { id: Text, name: Text }
+data ClientView is Json { id: Text, name: Text, limits: Limits }
 data ClientsView is Json { clients: List<ClientView> }
 
-fn view(id: Str, client: Client) -> ClientView { ClientView { id, name: client.name } }
+fn view(id: Str, client: Client) -> ClientView {
+  ClientView { id, name: client.name, limits: client.limits }
+}
 
 fn create(admin: Staff<Text>, request: Request, new: NewClient) -> Response {
   database.write(request, admin, (state, tx) => {
@@ -45,6 +54,21 @@ fn show(caller: SignedIn<Text>, request: Request, client: Str) -> ClientView {
     request,
     state => view(client, access.viewer_for(state, caller, client).client(state)),
   )
+}
+
+data ConflictView is Json { error: Text, message: Text, booking: Text }
+
+fn set_limits(caller: SignedIn<Text>, request: Request, client: Str, limits: Limits) -> Response {
+  changes.change(caller, request, client, (viewer, calendar) => {
+    viewer.require_manager()
+    calendar.set_limits(limits) catch FrozenConflict(conflict) {
+      message = "A frozen list would break these limits. Cancel it, or wait until it's sent."
+      body = ConflictView { error: "frozen_conflict", message, booking: conflict.booking }
+      return http.json(409, json.encode(body))
+    }
+
+    http.json_of(200, limits)
+  })
 }
 
 type Role = manager | planner

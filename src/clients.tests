@@ -1,5 +1,5 @@
 import server/scenarios { anonymous }
-import ./scenes { log_in, open_office, sign_up, with_server }
+import ./scenes { log_in, march, open_office, sign_up, with_server }
 
 test "only the admin adds a client" with scenarios {
   with_server(() => {
@@ -36,5 +36,40 @@ test "a manager gives seats and takes them away" with scenarios {
     expect office.manager.delete("{people}/tea-red").status() == 204
     expect office.manager.delete("{people}/tea-red").status() == 404
     expect office.red.get(office.path).status() == 404
+  })
+}
+
+test "only a manager sets the limits, and open bookings follow them" with scenarios {
+  with_server(() => {
+    office = open_office("tea")
+    expect office.red.get(office.path).json_at("limits")
+      == `{"min_gap_minutes":1440,"weekly_limit":3}`
+    list = office.upload("a")
+    _ = office.book(list, march(10))
+    second = office.path_of(office.book(list, march(11)))
+
+    strict = `{"min_gap_minutes":0,"weekly_limit":1}`
+    expect office.red.put("{office.path}/limits", strict).status() == 403
+    expect office.set_limits(-1, 1).status() == 400 and office.set_limits(0, 0).status() == 400
+    expect office.red.get(second).int_at("included") == 1
+
+    expect office.set_limits(0, 1).body == strict
+    expect office.red.get(office.path).json_at("limits") == strict
+    expect office.red.get(second).int_at("included") == 0
+  })
+}
+
+test "limits that a frozen list would break are refused, and nothing changes" with scenarios {
+  with_server(() => {
+    office = open_office("tea")
+    list = office.upload("a")
+    booked = [10, 11].map(date => office.book(list, march(date)))
+    for it in booked {
+      expect office.red.post("{office.path_of(it)}/freeze", "").status() == 200
+    }
+
+    refusal = office.set_limits(0, 1)
+    expect refusal.status() == 409 and refusal.text_at("booking") == booked[1].text_at("id")
+    expect office.red.get(office.path).int_at("limits.weekly_limit") == 3
   })
 }

@@ -1,4 +1,5 @@
 // The limits, as they apply to one person.
+import json { Json }
 
 const week = 168h
 const max_gap_minutes = 31 * 24 * 60
@@ -8,7 +9,7 @@ pub const longest_reach = 1m * max_gap_minutes
 
 pub type GapMinutes = Int where 0 <= it <= max_gap_minutes
 pub type WeeklyLimit = Int where 1 <= it <= 100
-pub data Limits { min_gap_minutes: GapMinutes, weekly_limit: WeeklyLimit }
+pub data Limits is Json { min_gap_minutes: GapMinutes, weekly_limit: WeeklyLimit }
 
 fn Limits.gap(self) -> Duration { 1m * @min_gap_minutes }
 

@@ -15,7 +15,10 @@ fn set_up_customer(name: Str) -> Customer {
     staff: [log_in("root")],
     staff_only: ["POST /clients"],
     leavers: [(spare, removal)],
-    refused: [(office.red, "PUT DELETE /clients/:client/people/*")],
+    refused: [
+      (office.red, "PUT DELETE /clients/:client/people/*"),
+      (office.red, "PUT /clients/:client/limits"),
+    ],
   }
 }
 

@@ -64,3 +64,8 @@ pub fn Office.book(self, list: Str, send_at: Str, priority: Int = 3) -> Reply {
 }
 
 pub fn Office.path_of(self, booked: Reply) -> Text { "{@path}/bookings/{booked.text_at("id")}" }
+
+pub fn Office.set_limits(self, min_gap_minutes: Int, weekly_limit: Int) -> Reply {
+  body = json.object().put("min_gap_minutes", min_gap_minutes).put("weekly_limit", weekly_limit)
+  @manager.put("{@path}/limits", body.finish())
+}

@@ -77,6 +77,14 @@ pub State is saved_state.Stored {
 
     tx.guard_rule("only the admin adds a client", added_by_admin)
 
+    set_by_manager = clients.all_changes(before.clients, (id, was, now) => {
+      reader = private_rows.read_as(id)
+      was?.read(reader)?.limits == now?.read(reader)?.limits
+        or before.seat_of(tx.user_id, tx.role, id) is some(:manager)
+    })
+
+    tx.guard_rule("only a client's manager sets its limits", set_by_manager)
+
     seated_by_manager = seats.all_changes(before.seats, ((client, _), _, _) => {
       before.seat_of(tx.user_id, tx.role, client) is some(:manager)
     })

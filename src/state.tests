@@ -76,3 +76,9 @@ test "a booking has a verdict for each person on its list" {
   short = Booking { ..booking_of(:open), outcome: Frozen.of(Outcome.of([none])) }
   expect not is_allowed("mali", state => put(edit state, "new", short))
 }
+
+test "only a client's manager sets its limits" {
+  loose = Client { name: "Tea", limits: Limits { min_gap_minutes: 0, weekly_limit: 100 } }
+  expect is_allowed("mali", state => state.clients.put("tea", Private("tea", loose)))
+  expect not is_allowed("pim", state => state.clients.put("tea", Private("tea", loose)))
+}
