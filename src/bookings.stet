@@ -10,12 +10,13 @@ import ./access
 import ./calendar { Mailing, Priority, Refusal }
 import ./changes
 import ./state { database, Name }
-import ./views { BookingView, SplitView }
+import ./views { BookingView, OfferView, SplitView }
 
 pub fn add_routes(edit router: http.Router<Text>) {
   router.read("GET /clients/:client/bookings", list)
   router.read("GET /clients/:client/bookings/:id", show)
   router.with(changes.limits_for_work, group => {
+    group.read("POST /clients/:client/offers", make_offer)
     group.write("POST /clients/:client/bookings", book)
     group.write("POST /clients/:client/bookings/:id/freeze", freeze)
     group.write("DELETE /clients/:client/bookings/:id", delete)
@@ -62,13 +63,63 @@ fn recipients(caller: SignedIn<Text>, request: Request, client: Str, id: Str) ->
   })
 }
 
-data NewBooking is Json { name: Name, list: Text, send_at: Timestamp, priority: Priority = 3 }
+const usual_priority = 3
+
+data Inquiry is Json { list: Text, send_at: Timestamp, priority: Priority = usual_priority }
+data FullOfferView is Json { offer: format.Flat<OfferView>, recipients: SplitView }
+
+// Books on a copy of the calendar, and reports what happened.
+fn make_offer(
+  caller: SignedIn<Text>,
+  request: Request,
+  client: Str,
+  inquiry: Inquiry,
+) -> FullOfferView {
+  mailing = Mailing {
+    list_id: inquiry.list,
+    send_at: inquiry.send_at.moment(),
+    priority: inquiry.priority,
+  }
+
+  // It takes a turn only so that a client can't have many of these in memory at once.
+  changes.in_turn(caller, client, () => {
+    now = Clock.now()
+    database.read(request, state => {
+      viewer = access.viewer_for(state, caller, client)
+      before = changes.load(state, viewer, now)
+      var after = copy before
+      after.book("trial", "", none, mailing) catch refusal { fail refused(refusal) }
+      split = after.booking("trial").outcome.split(viewer.list(state, inquiry.list).audience)
+      FullOfferView {
+        offer: format.Flat(views.of_offer(before, after, "trial")),
+        recipients: views.of_split(split),
+      }
+    })
+  })
+}
+
+data NewBooking is Json {
+  name: Name,
+  list: Text,
+  send_at: Timestamp,
+  priority: Priority = usual_priority,
+  accept_reduced: Bool = false,
+}
+
+data ReducedView is Json { error: Text, message: Text, offer: OfferView }
 
 fn book(caller: SignedIn<Text>, request: Request, client: Str, new: NewBooking) -> Response {
   id = "{uuid.v4(Random.bytes(16))}"
   mailing = Mailing { list_id: new.list, send_at: new.send_at.moment(), priority: new.priority }
   changes.change(caller, request, client, (viewer, calendar) => {
+    before = copy calendar
     calendar.book(id, new.name, viewer.team(), mailing) catch refusal { fail refused(refusal) }
+    if calendar.booking(id).outcome.omitted() > 0 and not new.accept_reduced {
+      message = "Some recipients would be left out. Book the clear time, or set accept_reduced."
+      offer = views.of_offer(before, calendar, id)
+      return http.json(409, json.encode(ReducedView { error: "would_be_reduced", message, offer }))
+    }
+
     Created(views.of_booking(id, calendar.booking(id), calendar.now)).respond()
   })
 }

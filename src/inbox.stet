@@ -80,6 +80,45 @@ pub fn Inbox.record(edit self, at: Moment) {
   @times.insert(@times.partition_point(time => time <= at), at)
 }
 
+// The earliest time, from this one on, at which all of these people have room for a mailing.
+pub fn first_clear_time(inboxes: [Inbox], limits: Limits, earliest: Moment) -> Moment {
+  claim result >= earliest and all_have_room(inboxes, limits, result)
+  claim is_blocked(inboxes, limits, earliest, result)
+
+  var at = earliest
+  loop {
+    invariant at >= earliest and is_blocked(inboxes, limits, earliest, at)
+
+    tried = at
+    for done, inbox in inboxes {
+      invariant at >= tried and is_blocked(inboxes, limits, earliest, at)
+      invariant if at == tried { all_have_room(inboxes[..done], limits, at) }
+
+      spec entered = at
+      loop {
+        invariant at >= entered and is_blocked(inboxes, limits, earliest, at)
+
+        reason = inbox.obstacle(limits, at) else break
+        prove every time: Moment {
+          if at <= time < reason.ends(limits) { not has_room(inbox.times, limits, time) }
+        }
+
+        at = reason.ends(limits)
+      }
+    }
+
+    if at == tried { return at }
+  }
+}
+
+// A reason applies to every later time up to this one.
+fn Reason.ends(self, limits: Limits) -> Moment {
+  match self {
+    :too_close(other) => other + limits.gap()
+    :full_week(start) => start + week
+  }
+}
+
 // The terms of the claims. They count time for themselves, and don't use the code's constants.
 
 const week_micros = 7 * 24 * 3600 * 1_000_000
@@ -105,6 +144,17 @@ spec fn are_too_close(a: Moment, b: Moment, limits: Limits) -> Bool {
 spec fn has_room(times: [Moment], limits: Limits, at: Moment) -> Bool {
   (every time in times { not are_too_close(time, at, limits) }) and every start: Moment {
     if is_in_week(at, start) { count_in_week(times, start) < limits.weekly_limit }
+  }
+}
+
+spec fn all_have_room(inboxes: [Inbox], limits: Limits, at: Moment) -> Bool {
+  every inbox in inboxes { has_room(inbox.times, limits, at) }
+}
+
+// At each time from `start` until `end`, someone has no room.
+spec fn is_blocked(inboxes: [Inbox], limits: Limits, start: Moment, end: Moment) -> Bool {
+  every time: Moment {
+    if start <= time < end { not all_have_room(inboxes, limits, time) }
   }
 }
 

@@ -55,10 +55,11 @@ pub fn booking_body(list: Str, send_at: Str, priority: Int = 3) -> Text {
     .put("list", list)
     .put("send_at", send_at)
     .put("priority", priority)
+    .put("accept_reduced", true)
     .finish()
 }
 
-// Books for the red team.
+// Books for the red team, even if the list is reduced.
 pub fn Office.book(self, list: Str, send_at: Str, priority: Int = 3) -> Reply {
   @red.post("{@path}/bookings", booking_body(list, send_at, priority))
 }

@@ -1,7 +1,8 @@
 // How bookings and their recipients look in JSON.
 import json { Json }
 import time { Timestamp }
-import ./calendar { Booking, Status }
+import ./calendar { Booking, Calendar, Status }
+import ./offer { Offer }
 import ./outcome { Omission, Split }
 
 const bangkok_offset = 7 * 60  // Thailand has no daylight saving time.
@@ -67,5 +68,32 @@ pub fn of_split(split: Split) -> SplitView {
   SplitView {
     included: split.included.map(id => Text(id)),
     omitted: split.omitted.map(of_omission),
+  }
+}
+
+data LossView is Json { booking: Text, name: Text, recipients: Int }
+
+pub data OfferView is Json {
+  is_clear: Bool,
+  clear_time: Text,
+  included: Int,
+  omitted: Int,
+  takes_from: List<LossView>,
+}
+
+// `after` is the calendar `before` with the booking `id` added.
+pub fn of_offer(before: Calendar, after: Calendar, id: Str) -> OfferView {
+  booking = after.booking(id)
+  Offer { clear_time, losses } = offer.compare(before, after, booking.mailing)
+  OfferView {
+    is_clear: clear_time == booking.mailing.send_at,
+    clear_time: in_bangkok(clear_time),
+    included: booking.outcome.included(),
+    omitted: booking.outcome.omitted(),
+    takes_from: losses.map(it => LossView {
+      booking: it.booking,
+      name: before.booking(it.booking).name,
+      recipients: it.recipients,
+    }),
   }
 }
