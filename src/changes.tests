@@ -1,0 +1,114 @@
+// Races, repeats and crashes.
+import json
+import server/scenarios { Reply, day, move_clock, power_loss, start, wait }
+import ./scenes { Office, booking_body, march, open_office, with_server }
+
+test "when several teams book the same slot at once, one gets it" with scenarios {
+  with_server(() => {
+    office = open_office("tea")
+    bodies = ["a x", "b x", "c x", "d x"].map(people => {
+      json.object()
+        .put("name", "Sale")
+        .put("list", office.upload(people))
+        .put("send_at", march(10))
+        .finish()
+    })
+
+    statuses = simulate(only: [], () => tasks.map_index(4, i => {
+      planner = if i % 2 == 0 { office.red } else { office.blue }
+      planner.post("{office.path}/bookings", bodies[i]).status()
+    }))
+
+    expect statuses.sorted() == [201, 409, 409, 409]
+  })
+}
+
+test "a freeze that races with a higher priority is answered with the list that's kept"
+    with scenarios {
+  with_server(() => {
+    office = open_office("tea")
+    list = office.upload("a")
+    low = office.path_of(office.book(list, march(10), 1))
+    (frozen, high) = simulate(only: [], () => {
+      tasks.all(() => office.red.post("{low}/freeze", ""), () => office.book(list, march(10), 5))
+    })
+
+    expect frozen.int_at("included") + high.int_at("included") == 1
+    expect office.red.get(low).body == frozen.body
+  })
+}
+
+test "a list isn't both booked and deleted" with scenarios {
+  with_server(() => {
+    office = open_office("tea")
+    list = office.upload("a")
+    statuses = simulate(
+      only: [],
+      () => tasks.all(
+        () => office.book(list, march(10)).status(),
+        () => office.red.delete("{office.path}/lists/{list}").status(),
+      ),
+    )
+
+    expect statuses is (201, 409) | (404, 204)
+  })
+}
+
+test "a booking that comes due while another is planned is worked out again" with scenarios {
+  with_server(() => {
+    office = open_office("tea")
+    list = office.upload("a")
+    low = office.path_of(office.book(list, march(2), 1))
+    (high, _) = simulate(only: [], () => {
+      tasks.all(() => office.book(list, "2027-03-02T20:00:00+07:00", 5), () => move_clock(day))
+    })
+
+    expect high.int_at("included") + office.red.get(low).int_at("included") == 1
+  })
+}
+
+fn book_once(office: Office, list: Str, i: Int) -> Reply {
+  office.red.with_header("idempotency-key", "key-{i}")
+    .post("{office.path}/bookings", booking_body(list, march(10), 1 + i))
+}
+
+test "a repeat gets the first response, even though the request would now be refused"
+    with scenarios {
+  with_server(() => {
+    office = open_office("tea")
+    body = json.object()
+      .put("name", "Sale")
+      .put("list", office.upload("a"))
+      .put("send_at", march(2))
+      .finish()
+    planner = office.red.with_header("idempotency-key", "k")
+    first = planner.post("{office.path}/bookings", body)
+    expect first.status() == 201 and planner.post("{office.path}/bookings", body).body == first.body
+    move_clock(20h)
+    expect planner.post("{office.path}/bookings", body).body == first.body
+  })
+}
+
+test "whatever fails, an acknowledged booking is kept, and nobody gets two mailings"
+    with scenarios {
+  with_server(() => {
+    office = open_office("tea")
+    list = office.upload("a")
+    replies = simulate(() => tasks.map_index(2, i => book_once(office, list, i)))
+
+    saved = office.red.get("{office.path}/bookings")
+    for reply in replies {
+      if reply.end is :status(201) { expect saved.contains(reply.text_at("id")) }
+    }
+
+    count = saved.int_at("bookings.size")
+    expect List.filled_by(count, i => saved.int_at("bookings.{i}.included")).sum() == min(count, 1)
+
+    // A client that got no reply can't tell if it has a booking, so it tries again.
+    paths = tasks.map_index(2, i => office.path_of(book_once(office, list, i)))
+    power_loss()
+    start([])
+    expect office.red.get("{office.path}/bookings").int_at("bookings.size") == 2
+    expect paths.map(path => office.red.get(path).int_at("included")) == [0, 1]
+  })
+}
