@@ -1,5 +1,5 @@
-// Tries the built server, for what a simulation can't show: real sockets and files, speed and
-// memory.
+// Tries the built server on the longest list of the longest identifiers, and kills it halfway.
+// slow/full_quota.py fills a whole client's quotas.
 import exec
 import json { Json }
 import settings
@@ -7,9 +7,15 @@ import web
 
 data Login is Json { name: Text, password: Text }
 data Session is Json { token: Text }
-data Named is Json { name: Text }
+data Made is Json { id: Text }
+data Booked is Json { id: Text, included: Int, omitted: Int }
+data Omission is Json { id: Text, reason: Text }
+data Recipients is Json { included: List<Text>, omitted: List<Omission> }
+data Offer is Json { clear_time: Text, recipients: Recipients }
 
 const admin = Login { name: "root", password: "a long password" }
+const list_size = 250_000
+const overlap = 200_000
 
 // Starts the server, and waits until it says that it's ready.
 fn start() -> exec.Child {
@@ -29,12 +35,62 @@ fn start() -> exec.Child {
   server
 }
 
+fn people(first: Int, count: Size) -> List<Text> {
+  List.filled_by(count, i => (first + i).zero_pad(128))
+}
+
+fn upload(api: web.Client, client: Str, ids: [Text]) -> Text {
+  body = json.object().put("name", "Everyone").put("recipients", ids.reversed()).finish()
+  api.post_json<Made>("/clients/{client}/lists", body).id
+}
+
+fn mailing(list: Str) -> json.Writer {
+  json.object().put("list", list).put("send_at", "2999-03-10T10:00:00+07:00")
+}
+
+fn book(api: web.Client, client: Str, list: Str) -> Booked {
+  body = mailing(list).put("name", "Sale").put("accept_reduced", true).finish()
+  api.post_json<Booked>("/clients/{client}/bookings", body)
+}
+
+fn check_reduced(recipients: Recipients) {
+  if recipients.included != people(list_size, list_size - overlap) {
+    panic("wrong people are included")
+  }
+
+  if recipients.omitted.map(it => it.id) != people(list_size - overlap, overlap) {
+    panic("wrong people are omitted")
+  }
+}
+
 fn main() {
   url = settings.url("URL") else panic("URL isn't set")
-  var api = web.Client { site: web.site(url) }, server = start()
+  var api = web.Client { site: web.site(url), timeout: 120s }, server = start()
   token = api.post_json<Session>("/login", json.encode(admin)).token
   api.auth = web.bearer_from_secret(copy token, url)
-  _ = api.post_json<Named>("/clients", json.encode(Named { name: "Siam Tea" }))
+  client = api.post_json<Made>("/clients", `{"name":"Siam Tea"}`).id
+
+  _ = book(api, client, upload(api, client, people(0, list_size)))
+  second = upload(api, client, people(list_size - overlap, list_size))
+  asking = web.Request {
+    method: "POST",
+    body: :bytes("application/json", mailing(second).finish().into_bytes()),
+    max_body: 100 << 20,
+  }
+
+  offer = json.decode<Offer>(api.request("/clients/{client}/offers", asking).body)
+  if offer.clear_time != "2999-03-11T10:00:00+07:00" { panic("the clear time is wrong") }
+  check_reduced(offer.recipients)
+  booked = book(api, client, second)
+  _ = api.post_json<Booked>("/clients/{client}/bookings/{booked.id}/freeze", "\{}")
+
+  _ = exec.stop(server, :kill, 0s)
+  server = start()
+  reply = api.request("/clients/{client}/bookings/{booked.id}/recipients", web.Request {
+    max_body: 100 << 20,
+  })
+
+  check_reduced(json.decode<Recipients>(reply.body))
 
   if exec.stop(server, :term, 10s) is not :exited(0) { panic("the server didn't stop cleanly") }
 }

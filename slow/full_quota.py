@@ -1,0 +1,101 @@
+#!/usr/bin/env python3
+"""Fills one client's quotas on the built server, and prints how long each route then takes.
+
+Usage: slow/full_quota.py PROGRAM [PORT]
+"""
+import datetime
+import hashlib
+import json
+import os
+import subprocess
+import sys
+import tempfile
+import time
+import urllib.error
+import urllib.request
+
+PROGRAM = sys.argv[1]
+PORT = sys.argv[2] if len(sys.argv) > 2 else "8099"
+ADMIN = {"name": "root", "password": "a long password"}
+LIST_SIZE, LISTS, BOOKINGS = 250_000, 20, 80
+token = ""
+slowest = {}
+
+
+def call(label, method, path, body=None, status=200):
+    request = urllib.request.Request(f"http://127.0.0.1:{PORT}{path}", method=method)
+    if token:
+        request.add_header("authorization", f"Bearer {token}")
+    if body is not None:
+        request.add_header("content-type", "application/json")
+        request.data = json.dumps(body).encode()
+    began = time.monotonic()
+    try:
+        reply = urllib.request.urlopen(request, timeout=150)
+    except urllib.error.HTTPError as refusal:
+        reply = refusal
+    text = reply.read()
+    slowest[label] = max(slowest.get(label, 0), time.monotonic() - began)
+    assert reply.status == status, (label, reply.status, text[:300])
+    return json.loads(text) if text else None
+
+
+def start(data):
+    settings = {"PORT": PORT, "DATA": data, "ADMIN_NAME": ADMIN["name"], "ADMIN_PASSWORD": ADMIN["password"]}
+    began = time.monotonic()
+    server = subprocess.Popen([PROGRAM], env=os.environ | settings, stdout=subprocess.PIPE)
+    assert server.stdout.readline(), "the server didn't start"
+    slowest["start"] = time.monotonic() - began
+    return server
+
+
+def mailing(list_id, days, **more):
+    first = datetime.datetime(2999, 1, 1, 3, tzinfo=datetime.timezone.utc)
+    return {"list": list_id, "send_at": (first + datetime.timedelta(days)).isoformat(), **more}
+
+
+def fill_and_use():
+    global token
+    token = call("log in", "POST", "/login", ADMIN)["token"]
+    client = "/clients/" + call("add a client", "POST", "/clients", {"name": "Tea"}, 201)["id"]
+
+    # Each list shares a fifth of its people with the next.
+    lists = []
+    for n in range(LISTS):
+        first = n * LIST_SIZE * 4 // 5
+        ids = [hashlib.sha256(b"%d" % i).hexdigest() for i in range(first, first + LIST_SIZE)]
+        lists.append(call("upload", "POST", f"{client}/lists", {"name": "L", "recipients": ids}, 201)["id"])
+    call("upload", "POST", f"{client}/lists", {"name": "L", "recipients": ["x"]}, 409)
+
+    def booking(n):
+        return mailing(lists[n % LISTS], n // LISTS * 2, name="Sale", priority=1 + n % 5, accept_reduced=True)
+
+    for n in range(BOOKINGS - 1):
+        call("book", "POST", f"{client}/bookings", booking(n), 201)
+    call("offer", "POST", f"{client}/offers", mailing(lists[0], 2, priority=5))
+    call("refuse a booking", "POST", f"{client}/bookings", mailing(lists[0], 2, name="Sale", priority=1), 409)
+    last = f"{client}/bookings/" + call("book", "POST", f"{client}/bookings", booking(BOOKINGS - 1), 201)["id"]
+    call("book", "POST", f"{client}/bookings", booking(BOOKINGS), 409)
+
+    call("set limits", "PUT", f"{client}/limits", {"min_gap_minutes": 44_640, "weekly_limit": 1})
+    call("freeze", "POST", f"{last}/freeze", {})
+    split = call("recipients", "GET", f"{last}/recipients")
+    assert len(set(split["included"] + [it["id"] for it in split["omitted"]])) == LIST_SIZE
+    call("cancel", "DELETE", last, status=204)
+    return client, call("calendar", "GET", f"{client}/bookings")
+
+
+with tempfile.TemporaryDirectory() as folder:
+    server = start(folder)
+    try:
+        client, calendar = fill_and_use()
+        with open(f"/proc/{server.pid}/status") as status_file:
+            print(*(line for line in status_file if line.startswith("VmHWM")), end="")
+        server.kill()
+        server.wait()
+        server = start(folder)
+        assert call("calendar", "GET", f"{client}/bookings") == calendar
+    finally:
+        server.kill()
+        for label, seconds in slowest.items():
+            print(f"{label:20}{seconds:6.2f} s")
