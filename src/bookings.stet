@@ -65,7 +65,10 @@ fn recipients(caller: SignedIn<Text>, request: Request, client: Str, id: Str) ->
 
 const usual_priority = 3
 
-data Inquiry is Json { list: Text, send_at: Timestamp, priority: Priority = usual_priority }
+// RFC 3339 ends with 9999, and a clear time can be a month after the last booking.
+type SendTime = Timestamp where time.date(it.moment()).year < 9999, "must be before the year 9999"
+
+data Inquiry is Json { list: Text, send_at: SendTime, priority: Priority = usual_priority }
 data FullOfferView is Json { offer: format.Flat<OfferView>, recipients: SplitView }
 
 // Books on a copy of the calendar, and reports what happened.
@@ -101,7 +104,7 @@ fn make_offer(
 data NewBooking is Json {
   name: Name,
   list: Text,
-  send_at: Timestamp,
+  send_at: SendTime,
   priority: Priority = usual_priority,
   accept_reduced: Bool = false,
 }

@@ -53,3 +53,16 @@ test "a reduced list is booked only if it's accepted" with scenarios {
     expect office.blue.post(bookings, clear).int_at("included") == 2
   })
 }
+
+test "a time is refused if its clear time could be too late to write down" with scenarios {
+  with_server(() => {
+    office = open_office("tea")
+    list = office.upload("a")
+    expect office.book(list, "9999-12-31T10:00:00Z").status() == 400
+
+    last = "9998-12-31T23:59:59Z"
+    expect office.book(list, last).status() == 201
+    reply = office.red.post("{office.path}/offers", asking(list, last, 3).finish())
+    expect reply.text_at("clear_time") == "9999-01-02T06:59:59+07:00"
+  })
+}
