@@ -74,13 +74,12 @@ fn plan_change(state: State, viewer: Viewer, now: Moment, decide: Decide) -> Pla
   Plan { now, seat: viewer.seat, client, changed, removed, response }
 }
 
-// It doesn't if the client's data has changed since, or a booking that it changes has come due.
+// A plan is out of date if the client's data has changed, or a booking that it touches has come
+// due.
 fn Plan.still_holds(self, state: State, viewer: Viewer, now: Moment) -> Bool {
-  viewer.seat == @seat
-    and viewer.client(state).revision == @client.revision
-    and (@changed + @removed).all(
-      ((_, booking)) => booking.status_at(now) == booking.status_at(@now)
-    )
+  touched = @changed + @removed
+  came_due = touched.any(((_, booking)) => booking.status_at(now) != booking.status_at(@now))
+  viewer.seat == @seat and viewer.client(state).revision == @client.revision and not came_due
 }
 
 fn Plan.save(self, edit state: State, viewer: Viewer) {
@@ -98,12 +97,9 @@ const max_attempts = 3
 pub fn change(caller: SignedIn<Text>, request: Request, client: Str, decide: Decide) -> Response {
   in_turn(caller, client, () => {
     for _ in 0..max_attempts {
-      return attempt(caller, request, client, decide) catch error.Error {
-        status: 503,
-        code: "out_of_date",
-        ..,
-      } {
-        continue
+      return attempt(caller, request, client, decide) catch failure {
+        if failure.code == "out_of_date" { continue }
+        fail failure
       }
     }
 

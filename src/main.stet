@@ -18,7 +18,8 @@ import ./clients
 import ./lists
 import ./state { admin_role, database }
 
-// With the claim in access.stet, a client's rows can only be read for someone who has a seat there.
+// With the claim in access.stet, a client's private rows can only be read for the admin or someone
+// who has a seat there. The store's rules read them too, but return nothing.
 claim never uses private_rows.read_as except [access.viewer_for, state.State.rules]
 
 fn add_routes(edit router: http.Router<Text>) {
