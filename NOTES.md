@@ -21,3 +21,26 @@
 5. Everyone on a booking's list is either included or omitted with a true reason, exactly once.
 6. A time that's offered as clear costs no mailing any recipient.
 7. Only a client's own people see or change its data, and only its managers set its limits.
+
+## Other rules
+- A week is any 168 hours. Mailings exactly a week apart don't share one, and mailings exactly the gap
+  apart are allowed.
+- At equal priority, the booking that was made first keeps the recipient.
+- An open booking's recipients can shrink or grow with any booking, cancellation or change of limits,
+  even if it was booked whole. A frozen one gains nobody either, and keeps the reasons that it froze with.
+- A booking that loses nobody itself is accepted even if it takes recipients from lower priorities.
+- The clear time is the earliest one from the time asked for, and may be at night. An offer reserves
+  nothing.
+- If both limits leave someone out, the reason is the gap.
+- A booking counts as sent from its sending time on, and can't be canceled after that. A frozen one can
+  be canceled before then, so its team must also stop the mailing. Nothing can be unfrozen.
+- That a booking is sent is saved with the client's next calendar change. Until then, setting the
+  machine's clock back reopens it, unless it was frozen.
+- To move a booking or change its priority, cancel it and book again. To change a list, upload a new one.
+- A sending time has to be in the future, and before the year 9999.
+- An identifier is 1 to 128 printable ASCII characters, with no space or @. Case matters, so teams have
+  to hash their subscribers in the same way. An upload's duplicates are dropped and counted, an empty
+  list is refused, and recipients come back sorted.
+- Teams at a client see each other's lists and bookings. What a manager makes belongs to no team.
+- Anyone who can reach the service can make an account under a free name, so a manager should confirm a
+  colleague's name before giving it a seat.
