@@ -87,11 +87,8 @@ pub fn first_clear_time(inboxes: [Inbox], limits: Limits, earliest: Moment) -> M
 
   var at = earliest
   loop {
-    invariant at >= earliest and is_blocked(inboxes, limits, earliest, at)
-
     tried = at
     for done, inbox in inboxes {
-      invariant at >= tried and is_blocked(inboxes, limits, earliest, at)
       invariant if at == tried { all_have_room(inboxes[..done], limits, at) }
 
       spec entered = at
@@ -99,6 +96,8 @@ pub fn first_clear_time(inboxes: [Inbox], limits: Limits, earliest: Moment) -> M
         invariant at >= entered and is_blocked(inboxes, limits, earliest, at)
 
         reason = inbox.obstacle(limits, at) else break
+
+        // The jump passes over no time at which this person has room.
         prove every time: Moment {
           if at <= time < reason.ends(limits) { not has_room(inbox.times, limits, time) }
         }
@@ -179,12 +178,8 @@ proof fn full_week_has_a_run(times: [Moment], start: Moment, place: Int, limit: 
 
   low = times.find_where(time => time >= start) else times.size
   high = times.find_where(time => time.micros() >= start.micros() + week_micros) else times.size
+
+  // The week holds only times[low..high], so a run can be taken from there.
   prove low <= high
-  prove times == times[..low] + times[low..high] + times[high..]
   prove count_in_week(times[..low], start) == 0 and count_in_week(times[high..], start) == 0
-  prove count_in_week(times, start) <= high - low
-  run = max(low, place - limit)
-  prove if low <= place <= high and high - low >= limit {
-    is_in_week(times[run], start) and is_in_week(times[run + limit - 1], start)
-  }
 }

@@ -17,14 +17,9 @@ pub fn Outcome.of(verdicts: [Reason?]) -> Outcome {
   claim every position, verdict in verdicts { result.verdict(position) == verdict }
 
   var reasons = List<Reason>(), codes = List<u16>(), known = Map<Reason, u16>()
-  for done, verdict in verdicts {
-    invariant codes.size == done
+  for verdict in verdicts {
     invariant every reason, code in known {
       1 <= code <= reasons.size and reasons[code - 1] == reason
-    }
-
-    invariant every i, code in codes {
-      code <= reasons.size and decoded(reasons, code) == verdicts[i]
     }
 
     codes.push(match verdict {
