@@ -28,10 +28,7 @@ pub fn Inbox.new() -> Inbox { Inbox {} }
 
 // Returns why one more mailing at this time would break the limits, or none if it wouldn't.
 pub fn Inbox.obstacle(self, limits: Limits, at: Moment) -> Reason? {
-  claim match result {
-    none => has_room(@times, limits, at)
-    some(reason) => is_true_reason(reason, @times, limits, at)
-  }
+  claim is_right_verdict(result, @times, limits, at)
 
   next = @times.partition_point(time => time <= at)
   if next > 0 and at - @times[next - 1] < limits.gap() { return :too_close(@times[next - 1]) }
@@ -55,9 +52,11 @@ pub fn Inbox.obstacle(self, limits: Limits, at: Moment) -> Reason? {
 
 // Adds a mailing if the limits allow it, and otherwise returns why they don't.
 pub fn Inbox.admit(edit self, limits: Limits, at: Moment) -> Reason? {
-  claim match result {
-    none => has_room(old @times, limits, at) and is_permutation(@times, old @times + [at])
-    some(reason) => is_true_reason(reason, @times, limits, at) and @times == old @times
+  claim is_right_verdict(result, old @times, limits, at)
+  claim if result is none {
+    is_permutation(@times, old @times + [at])
+  } else {
+    @times == old @times
   }
 
   // No week, wherever it starts, is taken over the limit. One that's already over gains nothing.
@@ -140,8 +139,12 @@ spec fn are_too_close(a: Moment, b: Moment, limits: Limits) -> Bool {
   (a.micros() - b.micros()).abs() < limits.min_gap_minutes * 60 * 1_000_000
 }
 
+spec fn keeps_gap(times: [Moment], limits: Limits, at: Moment) -> Bool {
+  every time in times { not are_too_close(time, at, limits) }
+}
+
 spec fn has_room(times: [Moment], limits: Limits, at: Moment) -> Bool {
-  (every time in times { not are_too_close(time, at, limits) }) and every start: Moment {
+  keeps_gap(times, limits, at) and every start: Moment {
     if is_in_week(at, start) { count_in_week(times, start) < limits.weekly_limit }
   }
 }
@@ -162,6 +165,15 @@ spec fn is_true_reason(reason: Reason, times: [Moment], limits: Limits, at: Mome
     :too_close(other) => times.has(other) and are_too_close(other, at, limits)
     :full_week(start) =>
       is_in_week(at, start) and count_in_week(times, start) >= limits.weekly_limit
+  }
+}
+
+// If both limits leave someone out, the reason has to be the gap.
+spec fn is_right_verdict(verdict: Reason?, times: [Moment], limits: Limits, at: Moment) -> Bool {
+  match verdict {
+    none => has_room(times, limits, at)
+    some(reason) => is_true_reason(reason, times, limits, at)
+      and (reason is :too_close(_) or keeps_gap(times, limits, at))
   }
 }
 

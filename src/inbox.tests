@@ -23,6 +23,14 @@ test "a week counts mailings before, after and around the new one" {
   expect inbox.obstacle(two_a_week, hour(each(132, 368))) is none
 }
 
+test "if both limits leave someone out, the reason is the gap" {
+  both = Limits { min_gap_minutes: 24 * 60, weekly_limit: 2 }
+  inbox = inbox_at([100, 200])
+  expect inbox.obstacle(both, hour(123)) == :too_close(hour(100))
+  expect inbox.obstacle(both, hour(177)) == :too_close(hour(200))
+  expect inbox.obstacle(both, hour(150)) == :full_week(hour(100))
+}
+
 test "two mailings that are each near the new one needn't share a week" {
   expect inbox_at([0, 168]).obstacle(two_a_week, hour(84)) is none
 }
