@@ -52,6 +52,11 @@ pub fn State.seat_of(self, member: Str, role: Int, client: Str) -> Seat? {
   if role >= admin_role { :manager } else { @seats.get((client, member)) }
 }
 
+fn State.books_list(self, client: Str, list_id: Str) -> Bool {
+  reader = private_rows.read_as(client)
+  @bookings.all().under(client).values().any(row => row.read(reader)?.mailing.list_id == list_id)
+}
+
 fn may_become(was: Booking, new: Booking?, now: Moment) -> Bool {
   status = was.status_at(now)
   match new {
@@ -99,6 +104,12 @@ pub State is saved_state.Stored {
 
     lists_are_fixed = lists.all_changes(before.lists, (_, was, now) => was is none or now is none)
     tx.guard_rule("a list never changes", lists_are_fixed)
+
+    used_lists_stay = lists.all_changes(before.lists, ((client, id), _, now) => {
+      now is not none or not after.books_list(client, id)
+    })
+
+    tx.guard_rule("a list is kept while a booking uses it", used_lists_stay)
 
     own_bookings = bookings.all_changes(before.bookings, ((client, _), _, _) => {
       before.seat_of(tx.user_id, tx.role, client) is not none

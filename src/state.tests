@@ -4,13 +4,14 @@ import ./audience { Identifier }
 import ./calendar { Mailing, Status }
 import ./outcome { Outcome }
 
-// The client "tea" has the manager Mali and the planner Pim.
+// The client "tea" has the manager Mali and the planner Pim. No booking uses its list "spare".
 fn office() -> State {
   var state = State {}
   state.clients.put("tea", Private("tea", Client { name: "Tea" }))
   state.seats.put(("tea", "mali"), :manager)
   state.seats.put(("tea", "pim"), :planner("red"))
   state.lists.put(("tea", "vip"), list_of(["a", "b"]))
+  state.lists.put(("tea", "spare"), list_of(["a", "b"]))
   for status in Status.all { put(edit state, status.name, booking_of(status)) }
   state
 }
@@ -19,8 +20,10 @@ fn list_of(ids: List<Identifier>) -> Private<MailingList> {
   Private("tea", MailingList { name: "VIP", team: none, audience: Frozen.of(Audience.of(ids)) })
 }
 
-fn booking_of(status: Status) -> Booking {
-  mailing = Mailing { list_id: "vip", send_at: Moment.epoch() + 1h, priority: 3 }
+fn booking_of(status: Status) -> Booking { booking_on("vip", status) }
+
+fn booking_on(list_id: Str, status: Status) -> Booking {
+  mailing = Mailing { list_id, send_at: Moment.epoch() + 1h, priority: 3 }
   outcome = Frozen.of(Outcome.of([none, none]))
   Booking { name: "Sale", team: "red", mailing, number: 1, status, outcome }
 }
@@ -29,12 +32,15 @@ fn put(edit state: State, id: Str, booking: Booking) {
   state.bookings.put(("tea", id), Private("tea", booking))
 }
 
-fn is_allowed(member: Str, make_edit: fn(edit State)) -> Bool {
-  before = office()
+fn broken_rule(before: State, member: Str, make_edit: fn(edit State)) -> Text? {
   var after = copy before, tx = saved_state.fake_tx(member, Moment.epoch())
   make_edit(edit after)
   saved_state.run_rules(before, after, edit tx)
-  tx.broken_rule is none
+  tx.broken_rule.map(rule => "{rule.text()}")
+}
+
+fn is_allowed(member: Str, make_edit: fn(edit State)) -> Bool {
+  broken_rule(office(), member, make_edit) is none
 }
 
 test "only the admin adds a client" {
@@ -49,8 +55,15 @@ test "only a client's manager changes its seats" {
 }
 
 test "only a client's people change its lists" {
-  expect is_allowed("pim", state => state.lists.remove(("tea", "vip")))
-  expect not is_allowed("stranger", state => state.lists.remove(("tea", "vip")))
+  expect is_allowed("pim", state => state.lists.remove(("tea", "spare")))
+  expect not is_allowed("stranger", state => state.lists.remove(("tea", "spare")))
+}
+
+test "a list is kept while a booking uses it" {
+  var before = office()
+  put(edit before, "only", booking_on("spare", each(Status.all)))
+  broken = broken_rule(before, "mali", state => state.lists.remove(("tea", "spare")))
+  expect broken == "a list is kept while a booking uses it"
 }
 
 test "a list never changes" {
