@@ -57,14 +57,19 @@ fn State.books_list(self, client: Str, list_id: Str) -> Bool {
   @bookings.all().under(client).values().any(row => row.read(reader)?.mailing.list_id == list_id)
 }
 
+// It's -1 for a client that doesn't exist.
+fn State.revision(self, client: Str) -> Int {
+  @clients.get(client)?.read(private_rows.read_as(client))?.revision else -1
+}
+
+// Whether they go to the same people at the same time.
+fn is_same(a: Booking, b: Booking) -> Bool { a.mailing == b.mailing and a.outcome == b.outcome }
+
 fn may_become(was: Booking, new: Booking?, now: Moment) -> Bool {
   status = was.status_at(now)
   match new {
     none => status is not :sent or not was.is_recent(now)
-    some(booking) => status is :open
-      or (booking.status is not :open
-        and booking.mailing == was.mailing
-        and booking.outcome == was.outcome)
+    some(booking) => status is :open or (booking.status is not :open and is_same(was, booking))
   }
 }
 
@@ -128,6 +133,16 @@ pub State is saved_state.Stored {
       frozen_stay,
     )
 
+    // The limits no longer apply to a sent booking, so it can't gain anyone as it's marked sent.
+    sent_as_booked = bookings.all_changes(before.bookings, ((client, _), was, now) => {
+      reader = private_rows.read_as(client)
+      booking = now?.read(reader) else return true
+      booking.status is not :sent
+        or (was?.read(reader) is some(old_row) and is_same(old_row, booking))
+    })
+
+    tx.guard_rule("a booking is sent to the recipients that it had", sent_as_booked)
+
     cover_lists = bookings.all_changes(before.bookings, ((client, _), _, now) => {
       reader = private_rows.read_as(client)
       booking = now?.read(reader) else return true
@@ -136,5 +151,20 @@ pub State is saved_state.Stored {
     })
 
     tx.guard_rule("a booking has a verdict for each person on its list", cover_lists)
+
+    // A plan is saved if its client's revision is still the same, so that has to mean that what it
+    // was worked out from is too.
+    is_revised = bookings.all_changes(before.bookings, ((client, _), _, _) => {
+      after.revision(client) > before.revision(client)
+    })
+      and lists.all_changes(before.lists, ((client, _), was, _) => {
+        was is none or after.revision(client) > before.revision(client)
+      })
+      and clients.all_changes(
+        before.clients,
+        (id, _, _) => after.revision(id) > before.revision(id),
+      )
+
+    tx.guard_rule("a change to a calendar raises its client's revision", is_revised)
   }
 }

@@ -2,6 +2,7 @@
 // would notice if a rule were weakened or removed.
 import ./audience { Identifier }
 import ./calendar { Mailing, Status }
+import ./inbox { GapMinutes, WeeklyLimit }
 import ./outcome { Outcome }
 
 // The client "tea" has the manager Mali and the planner Pim. No booking uses its list "spare".
@@ -32,66 +33,137 @@ fn put(edit state: State, id: Str, booking: Booking) {
   state.bookings.put(("tea", id), Private("tea", booking))
 }
 
-fn broken_rule(before: State, member: Str, make_edit: fn(edit State)) -> Text? {
-  var after = copy before, tx = saved_state.fake_tx(member, Moment.epoch())
+// The name of the rule that refuses this change, or "" if none does.
+fn broken_rule(before: State, member: Str, now: Moment, make_edit: fn(edit State)) -> Text {
+  var after = copy before, tx = saved_state.fake_tx(member, now)
   make_edit(edit after)
   saved_state.run_rules(before, after, edit tx)
-  tx.broken_rule.map(rule => "{rule.text()}")
+  tx.broken_rule.map(rule => "{rule.text()}") else ""
 }
 
-fn is_allowed(member: Str, make_edit: fn(edit State)) -> Bool {
-  broken_rule(office(), member, make_edit) is none
+fn revise(edit state: State) {
+  client = state.clients.get("tea")?.read(private_rows.read_as("tea")) else panic("no client")
+  state.clients.put("tea", Private("tea", client.revised()))
+}
+
+// The same for a change to the office that raises its revision, as the routes do.
+fn refusal(member: Str, now: Moment = Moment.epoch(), make_edit: fn(edit State)) -> Text {
+  broken_rule(office(), member, now, state => {
+    make_edit(edit state)
+    revise(edit state)
+  })
 }
 
 test "only the admin adds a client" {
   silk = Private("silk", Client { name: "Silk" })
-  expect not is_allowed("mali", state => state.clients.put("silk", silk))
+  expect refusal("mali", state => state.clients.put("silk", silk)) == "only the admin adds a client"
 }
 
 test "only a client's manager changes its seats" {
-  expect is_allowed("mali", state => state.seats.put(("tea", "pim"), :manager))
-  expect not is_allowed("pim", state => state.seats.put(("tea", "pim"), :manager))
-  expect not is_allowed("mali", state => state.seats.put(("silk", "mali"), :manager))
+  rule = "only a client's manager changes its seats"
+  expect refusal("mali", state => state.seats.put(("tea", "pim"), :manager)) == ""
+  expect refusal("pim", state => state.seats.put(("tea", "pim"), :manager)) == rule
+  expect refusal("mali", state => state.seats.put(("silk", "mali"), :manager)) == rule
 }
 
 test "only a client's people change its lists" {
-  expect is_allowed("pim", state => state.lists.remove(("tea", "spare")))
-  expect not is_allowed("stranger", state => state.lists.remove(("tea", "spare")))
+  expect refusal("pim", state => state.lists.remove(("tea", "spare"))) == ""
+  expect refusal("stranger", state => state.lists.remove(("tea", "spare")))
+    == "only a client's people change its lists"
 }
 
 test "a list is kept while a booking uses it" {
   var before = office()
   put(edit before, "only", booking_on("spare", each(Status.all)))
-  broken = broken_rule(before, "mali", state => state.lists.remove(("tea", "spare")))
+  broken = broken_rule(before, "mali", Moment.epoch(), state => {
+    state.lists.remove(("tea", "spare"))
+    revise(edit state)
+  })
+
   expect broken == "a list is kept while a booking uses it"
 }
 
 test "a list never changes" {
-  expect not is_allowed("mali", state => state.lists.put(("tea", "vip"), list_of(["a"])))
+  expect refusal("mali", state => state.lists.put(("tea", "vip"), list_of(["a"])))
+    == "a list never changes"
 }
 
 test "only a client's people change its bookings" {
-  expect is_allowed("pim", state => put(edit state, "new", booking_of(:open)))
-  expect not is_allowed("stranger", state => put(edit state, "new", booking_of(:open)))
+  expect refusal("pim", state => put(edit state, "new", booking_of(:open))) == ""
+  expect refusal("stranger", state => put(edit state, "new", booking_of(:open)))
+    == "only a client's people change its bookings"
 }
 
-test "a frozen list never changes, and a sent one is kept while it counts" {
+const frozen_rule = "a frozen list never changes, and a sent one is kept while it counts"
+
+fn reduced(status: Status) -> Booking {
+  Booking {
+    ..booking_of(status),
+    outcome: Frozen.of(Outcome.of([none, :too_close(Moment.epoch())])),
+  }
+}
+
+test "a frozen list never changes" {
   status = each(Status.all)
-  reduced = Frozen.of(Outcome.of([none, :too_close(Moment.epoch())]))
-  changed = Booking { ..booking_of(status), outcome: reduced }
-  expect is_allowed("mali", state => put(edit state, status.name, changed)) == (status is :open)
-  expect not is_allowed("mali", state => put(edit state, "frozen", booking_of(:open)))
-  expect is_allowed("mali", state => state.bookings.remove(("tea", status.name)))
-    == (status is not :sent)
+  var moved = booking_of(status)
+  moved.mailing.send_at += 1m
+  changed = if each(true, false) { reduced(status) } else { moved }
+  expect refusal("mali", state => put(edit state, status.name, changed))
+    == if status is :open { "" } else { frozen_rule }
+  expect refusal("mali", state => put(edit state, "frozen", booking_of(:open))) == frozen_rule
+}
+
+test "a list is frozen from its sending time on" {
+  due = booking_of(:open).mailing.send_at
+  expect refusal("mali", due - 1ms, state => put(edit state, "open", reduced(:open))) == ""
+  expect refusal("mali", due, state => put(edit state, "open", reduced(:open))) == frozen_rule
+}
+
+test "a sent booking is kept while it counts" {
+  status = each(Status.all)
+  expect refusal("mali", state => state.bookings.remove(("tea", status.name)))
+    == if status is :sent { frozen_rule } else { "" }
+
+  end = booking_of(status).mailing.send_at + 24h * 31
+  expect refusal("mali", end - 1ms, state => state.bookings.remove(("tea", status.name)))
+    == frozen_rule
+  expect refusal("mali", end, state => state.bookings.remove(("tea", status.name))) == ""
+}
+
+test "a booking is sent to the recipients that it had" {
+  rule = "a booking is sent to the recipients that it had"
+  expect refusal("mali", state => put(edit state, "open", booking_of(:sent))) == ""
+  expect refusal("mali", state => put(edit state, "open", reduced(:sent))) == rule
+  expect refusal("mali", state => put(edit state, "new", booking_of(:sent))) == rule
 }
 
 test "a booking has a verdict for each person on its list" {
+  rule = "a booking has a verdict for each person on its list"
   short = Booking { ..booking_of(:open), outcome: Frozen.of(Outcome.of([none])) }
-  expect not is_allowed("mali", state => put(edit state, "new", short))
+  expect refusal("mali", state => put(edit state, "new", short)) == rule
+  expect refusal("mali", state => put(edit state, "new", booking_on("missing", :open))) == rule
+}
+
+fn set_limits(edit state: State, min_gap_minutes: GapMinutes, weekly_limit: WeeklyLimit) {
+  client = Client { name: "Tea", limits: Limits { min_gap_minutes, weekly_limit } }
+  state.clients.put("tea", Private("tea", client))
 }
 
 test "only a client's manager sets its limits" {
-  loose = Client { name: "Tea", limits: Limits { min_gap_minutes: 0, weekly_limit: 100 } }
-  expect is_allowed("mali", state => state.clients.put("tea", Private("tea", loose)))
-  expect not is_allowed("pim", state => state.clients.put("tea", Private("tea", loose)))
+  expect refusal("mali", state => set_limits(edit state, 0, 100)) == ""
+  expect refusal("pim", state => set_limits(edit state, 0, 100))
+    == "only a client's manager sets its limits"
+}
+
+test "a change to a calendar raises its client's revision" {
+  kind = each(0..5)
+  broken = broken_rule(office(), "mali", Moment.epoch(), state => match kind {
+    0 => put(edit state, "new", booking_of(:open))
+    1 => put(edit state, "open", booking_of(:frozen))
+    2 => state.bookings.remove(("tea", "open"))
+    3 => state.lists.remove(("tea", "spare"))
+    else => set_limits(edit state, 0, 100)
+  })
+
+  expect broken == "a change to a calendar raises its client's revision"
 }
