@@ -1,53 +1,129 @@
-// Runs generated steps on a Calendar and on a slow, plain model, which is written from the spec and
-// calls none of the code. The model's times are whole days, so that ties and boundaries are common.
+// A slow, plain model of a calendar, which is written from the spec and calls none of the code.
+// calendar_model.tests compares a Calendar with it.
 import random
-import ./audience { Audience, Identifier }
-import ./calendar { Calendar, FrozenConflict, Mailing, Priority }
-import ./inbox { Limits }
-import ./offer
+import ./calendar { Priority }
+import ./inbox { Limits, Reason }
 
-const persons = ["a", "b", "c"]
-const lists = ["a", "b", "ab", "bc", "abc"]
+const persons = ["a", "b", "c", "d", "e"]
+const week = 24h * 7
 
-type ListNumber = Int where 0 <= it < lists.size
-type Days = Int where 0 <= it <= 9
-type WeeklyLimit = Int where 1 <= it <= 3
+// A list has a bit for each person who is on it.
+pub type ListBits = Int where 1 <= it < 32
 
-type Step =
-  | book(ListNumber, Days, Priority)
-  | freeze(u8)
-  | cancel(u8)
-  | set_limits(Days, WeeklyLimit)
-  | wait(Days)
-
-// `gets` has the letter of each person who is included.
-data Entry { id: Text, list: Text, day: Int, priority: Int, is_frozen: Bool, gets: Text }
-data Model { today: Int = 0, gap: Int, limit: Int, entries: List<Entry> = [] }
-
-fn Model.days_of(self, person: Str, except: Str = "") -> List<Int> {
-  @entries.filter(it => it.id != except and it.gets.contains(person)).map(it => it.day)
-}
-
-// Whether someone who gets mail on `others` can have one more on `day`.
-fn Model.fits(self, others: [Int], day: Int) -> Bool {
-  for start in day - 6..=day {
-    if others.count(other => start <= other < start + 7) >= @limit { return false }
+// A list is named by its people.
+pub fn list_name(bits: ListBits) -> Text {
+  var name = ""
+  for i, person in persons {
+    if ((bits >> i) & 1) == 1 { name.add(person) }
   }
 
-  others.all(other => (other - day).abs() >= @gap)
+  name
+}
+
+// Most times are whole days or just short of one, so that ties and boundaries are common.
+type Days = Int where 0 <= it <= 10
+type Hours = Int where 0 <= it <= 36
+type MonthDays = Int where 29 <= it <= 31
+type Minutes = Int where 0 <= it <= 31 * 24 * 60
+pub type Span = days(Days) | hours(Hours) | month(MonthDays) | minutes(Minutes)
+
+pub fn Span.length(self) -> Duration {
+  match self {
+    :days(n) => 24h * n
+    :hours(n) => 1h * n
+    :month(n) => 24h * n
+    :minutes(n) => 1m * n
+  }
+}
+
+pub table Early | by: Duration {
+  on_time       | 0s
+  a_microsecond | 1us
+  a_minute      | 1m
+}
+
+pub type WeeklyLimit = Int where 1 <= it <= 5
+
+pub type Step =
+  | book(ListBits, Span, Early, Priority)
+  | freeze(u8)
+  | cancel(u8)
+  | set_limits(Span, WeeklyLimit)
+  | wait(Span)
+
+// Generated lists of steps are mostly short, so these keep a calendar crowded for longer.
+pub fn crowded_steps(seed: Int, count: Size) -> List<Step> {
+  var rng = random.new(seed)
+  List.filled_by(count, _ => match rng.below(10) {
+    0 | 1 => Step.freeze(u8(rng.below(256)))
+    2 => :cancel(u8(rng.below(256)))
+    3 => :set_limits(some_span(edit rng, 2), 1 + rng.below(5))
+    4 => :wait(some_span(edit rng, 4))
+    else => {
+      early = if rng.below(3) == 0 { Early.all[1 + rng.below(2)] } else { :on_time }
+      :book(1 + rng.below(31), some_span(edit rng, 10), early, 1 + rng.below(5))
+    }
+  })
+}
+
+fn some_span(edit rng: random.Rng, max_days: Days) -> Span {
+  match rng.below(12) {
+    0 => :month(29 + rng.below(3))
+    1 => :minutes(rng.below(20_000))
+    2 | 3 => :hours(rng.below(37))
+    else => :days(rng.below(max_days + 1))
+  }
+}
+
+// `gets` has the letter of each person who is included. `reasons` has those that may be given for
+// each person who isn't.
+pub data Entry {
+  id: Text,
+  list: Text,
+  at: Moment,
+  priority: Priority,
+  is_frozen: Bool = false,
+  gets: Text = "",
+  reasons: Map<Text, List<Reason>> = Map(),
+}
+
+pub data Model { now: Moment, gap: Duration, limit: WeeklyLimit, entries: List<Entry> = [] }
+
+pub fn Model.limits(self) -> Limits {
+  Limits { min_gap_minutes: @gap.seconds() / 60, weekly_limit: @limit }
+}
+
+fn Model.times_of(self, person: Str, except: Str = "") -> List<Moment> {
+  @entries.filter_map(it => if it.gets.contains(person) and it.id != except { it.at } else { none })
+}
+
+// Every reason why someone who gets mail at `others` can't have one more. If any week is full, so
+// is one that starts with a mailing.
+fn Model.obstacles(self, others: [Moment], at: Moment) -> List<Reason> {
+  near = others.filter(other => max(other - at, at - other) < @gap)
+  if not near.is_empty() { return near.map(other => Reason.too_close(other)) }
+
+  starts = (others + [at]).filter(start => start <= at < start + week)
+  starts
+    .filter(start => others.count(other => start <= other < start + week) >= @limit)
+    .map(start => Reason.full_week(start))
 }
 
 fn Model.share_out(edit self) {
   for edit entry in @entries {
-    if not entry.is_frozen { entry.gets = "" }
+    if not entry.is_frozen { entry = Entry { ..entry, gets: "", reasons: Map() } }
   }
 
   for priority in reverse 1..6 {
     for i in 0..@entries.size {
       if @entries[i].is_frozen or @entries[i].priority != priority { continue }
       for person in persons {
-        if @entries[i].list.contains(person) and @fits(@days_of(person), @entries[i].day) {
+        if not @entries[i].list.contains(person) { continue }
+        reasons = @obstacles(@times_of(person), @entries[i].at)
+        if reasons.is_empty() {
           @entries[i].gets.add(person)
+        } else {
+          @entries[i].reasons[person] = reasons
         }
       }
     }
@@ -57,145 +133,92 @@ fn Model.share_out(edit self) {
 // The harm: an unsent mailing puts one of its recipients over the limits.
 fn Model.keeps_limits(self) -> Bool {
   @entries.all(
-    entry => entry.day <= @today or persons.all(person => {
-      not entry.gets.contains(person) or @fits(@days_of(person, entry.id), entry.day)
+    entry => entry.at <= @now or persons.all(person => {
+      not entry.gets.contains(person)
+        or @obstacles(@times_of(person, entry.id), entry.at).is_empty()
     })
   )
 }
 
-// The first day on which booking this would leave nobody out of any mailing.
-fn Model.clear_day(self, wanted: Entry) -> Int {
-  var day = wanted.day
+// Neither freezing nor the passing of time is a reason for anyone's recipients to change.
+pub fn Model.expect_sound(self) {
+  var again = copy self
+  again.share_out()
+  expect @keeps_limits() and again.entries.map(it => it.gets) == @entries.map(it => it.gets)
+}
+
+// The first time at which booking this would leave nobody out of any mailing. It tries each day,
+// each moment at which another mailing stops counting, and the one just before that.
+pub fn Model.clear_time(self, wanted: Entry) -> Moment {
+  ends = @entries.flat_map(it => [it.at + @gap, it.at + week]).flat_map(end => [end - 1us, end])
+  var at = wanted.at, next_day = at + 24h
   loop {
     var trial = copy self
-    trial.entries.push(Entry { ..wanted, day })
-    trial.share_out()
-    if trial.entries.map(it => it.gets) == @entries.map(it => it.gets) + [wanted.list] {
-      return day
-    }
+    trial.book(Entry { ..wanted, at })
+    if trial.entries.map(it => it.gets) == @entries.map(it => it.gets) + [wanted.list] { return at }
 
-    day += 1
+    at = min(next_day, ends.filter(end => end > at).min() else next_day)
+    if at == next_day { next_day += 24h }
   }
 }
 
-fn moment(day: Int) -> Moment { Moment.epoch() + 24h * day }
-
-fn Model.limits(self) -> Limits {
-  Limits { min_gap_minutes: @gap * 1440, weekly_limit: @limit }
-}
-
-fn book(edit model: Model, edit calendar: Calendar, entry: Entry) {
-  (before, earlier) = (copy calendar, copy model)
-  mailing = Mailing { list_id: entry.list, send_at: moment(entry.day), priority: entry.priority }
-  calendar.book(entry.id, "", none, mailing)
-  model.entries.push(entry)
-  model.share_out()
-
-  offered = offer.compare(before, calendar, mailing)
-  expect offered.clear_time == moment(earlier.clear_day(entry))
+// Each booking that has lost recipients since `earlier`, and how many, in order of their ids.
+pub fn Model.losses_since(self, earlier: Model) -> List<(Text, Int)> {
+  var losses = List<(Text, Int)>()
   for i, was in earlier.entries {
-    lost = persons.count(it => was.gets.contains(it) and not model.entries[i].gets.contains(it))
-    expect offered.losses.filter(it => it.booking == was.id).sum(it => it.recipients) == lost
+    lost = persons.count(it => was.gets.contains(it) and not @entries[i].gets.contains(it))
+    if lost > 0 { losses.push((was.id, lost)) }
+  }
+
+  losses.sorted()
+}
+
+pub fn Model.book(edit self, entry: Entry) {
+  @entries.push(entry)
+  @share_out()
+}
+
+// The position of the booking that a step's number stands for.
+pub fn Model.pick(self, n: u8) -> Int? {
+  if @entries.is_empty() { none } else { n % @entries.size }
+}
+
+// Returns false if the booking has to be kept.
+pub fn Model.cancel(edit self, i: Int) -> Bool {
+  at = @entries[i].at
+  if at <= @now < at + 24h * 31 { return false }
+  _ = @entries.remove(i)
+  if at > @now { @share_out() }
+  true
+}
+
+// Returns false if the limits have to be refused.
+pub fn Model.set_limits(edit self, gap: Duration, limit: WeeklyLimit) -> Bool {
+  var tried = Model { ..self, gap, limit }
+  tried.share_out()
+  if not tried.keeps_limits() { return false }
+  self = tried
+  true
+}
+
+pub fn Model.wait(edit self, time: Duration) {
+  @now += time
+  for edit entry in @entries {
+    if entry.at <= @now { entry.is_frozen = true }
   }
 }
 
-fn take_step(edit model: Model, edit calendar: Calendar, step: Step, id: Text) {
-  match step {
-    :book(list, days, priority) => {
-      day = model.today + 1 + days
-      book(edit model, edit calendar, Entry {
-        id,
-        list: lists[list],
-        day,
-        priority,
-        is_frozen: false,
-        gets: "",
-      })
-    }
-    :freeze(n) => if not model.entries.is_empty() {
-      edit entry = model.entries[n % model.entries.size]
-      entry.is_frozen = true
-      calendar.freeze(entry.id)
-    }
-    :cancel(n) => if not model.entries.is_empty() {
-      i = n % model.entries.size
-      if model.entries[i].day > model.today { calendar.remove(model.entries.remove(i).id) }
-    }
-    :set_limits(gap, limit) => {
-      var tried = Model { ..model, gap, limit }, draft = copy calendar
-      tried.share_out()
-      if tried.keeps_limits() {
-        calendar.set_limits(tried.limits())
-        model = tried
-      } else {
-        expect draft.set_limits(tried.limits()) fails FrozenConflict { .. }
-      }
-    }
-    :wait(days) => {
-      model.today += days
-      for edit entry in model.entries {
-        if entry.day <= model.today { entry.is_frozen = true }
-      }
-
-      calendar = Calendar(moment(model.today), calendar.limits, calendar.lists, calendar.bookings)
-    }
-  }
-
-  model.share_out()
-}
-
-fn expect_same(model: Model, calendar: Calendar) {
-  expect model.keeps_limits() and calendar.bookings.size == model.entries.size
-  for entry in model.entries {
-    audience = calendar.lists.get(entry.list) else panic("no list")
-    split = calendar.booking(entry.id).outcome.split(audience)
-    expect split.included.join("") == entry.gets
+pub fn Model.expect_recipients(self, entry: Entry, included: Text, omitted: [(Text, Reason)]) {
+  expect included == entry.gets and omitted.map(it => it.0) == entry.reasons.keys()
+  for (person, reason) in omitted {
+    expect (entry.reasons.get(person) else panic("not omitted")).has(reason)
 
     // A frozen list's reasons were true when it froze, but their mailings may since be canceled.
     if entry.is_frozen { continue }
-    for omission in split.omitted {
-      times = model.days_of(omission.id).map(moment)
-      at = moment(entry.day)
-      expect match omission.reason {
-        :too_close(other) => times.has(other) and max(other - at, at - other) < 24h * model.gap
-        :full_week(start) => start <= at < start + 168h
-          and times.count(time => start <= time < start + 168h) >= model.limit
-      }
+    times = @times_of(person)
+    expect match reason {
+      :too_close(other) => times.has(other)
+      :full_week(start) => times.count(time => start <= time < start + week) >= @limit
     }
   }
-}
-
-fn run(gap: Days, limit: WeeklyLimit, steps: [Step]) {
-  audiences = Map.of(lists, list => {
-    (Text(list), Frozen.of(Audience.of(list.char_list().map(letter => Identifier("{letter}")))))
-  })
-
-  var model = Model { gap, limit }
-  var calendar = Calendar(moment(0), model.limits(), audiences, Map())
-  for i, step in steps {
-    take_step(edit model, edit calendar, step, "{i}")
-    expect_same(model, calendar)
-  }
-}
-
-type Steps = List<Step> where it.size <= 40
-
-test "a calendar agrees with a plain model" (gap: Days, limit: WeeklyLimit, steps: Steps) {
-  run(gap, limit, steps)
-}
-
-// Generated lists of steps are mostly short, so these keep the calendar crowded for longer.
-test "a crowded calendar agrees with a plain model" {
-  var rng = random.new(each(0..40)), steps = List<Step>()
-  for _ in 0..50 {
-    steps.push(match rng.below(10) {
-      0 | 1 => :freeze(u8(rng.below(256)))
-      2 => :cancel(u8(rng.below(256)))
-      3 => :set_limits(rng.below(3), 1 + rng.below(3))
-      4 => :wait(rng.below(5))
-      else => :book(rng.below(lists.size), rng.below(10), 1 + rng.below(5))
-    })
-  }
-
-  run(1, 3, steps)
 }

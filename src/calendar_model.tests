@@ -1,0 +1,90 @@
+// Runs generated steps on a Calendar and on the model.
+import ./audience { Audience, Identifier }
+import ./calendar { Calendar, FrozenConflict, Mailing }
+import ./model { Entry, Model, Span, Step, WeeklyLimit }
+import ./offer
+
+fn book(edit plain: Model, edit calendar: Calendar, entry: Entry) {
+  mailing = Mailing { list_id: entry.list, send_at: entry.at, priority: entry.priority }
+  if entry.at <= plain.now {
+    expect calendar.book(entry.id, "", none, mailing) fails :in_the_past
+    return
+  }
+
+  (before, earlier) = (copy calendar, copy plain)
+  calendar.book(entry.id, "", none, mailing)
+  plain.book(entry)
+
+  offered = offer.compare(before, calendar, mailing)
+  expect offered.clear_time == earlier.clear_time(entry)
+  expect offered.losses.map(it => (it.booking, it.recipients)).sorted()
+    == plain.losses_since(earlier)
+}
+
+fn take_step(edit plain: Model, edit calendar: Calendar, step: Step, id: Text) {
+  match step {
+    :book(list, delay, early, priority) => {
+      at = plain.now + delay.length() - early.by
+      book(edit plain, edit calendar, Entry { id, list: model.list_name(list), at, priority })
+    }
+    :freeze(n) => if plain.pick(n) is some(i) {
+      plain.entries[i].is_frozen = true
+      calendar.freeze(plain.entries[i].id)
+    }
+    :cancel(n) => if plain.pick(n) is some(i) {
+      canceled = plain.entries[i].id
+      if plain.cancel(i) {
+        calendar.remove(canceled)
+      } else {
+        expect calendar.remove(canceled) fails :still_counts
+      }
+    }
+    :set_limits(gap, limit) => {
+      limits = Model { ..plain, gap: gap.length(), limit }.limits()
+      if plain.set_limits(gap.length(), limit) {
+        calendar.set_limits(limits)
+      } else {
+        var draft = copy calendar
+        expect draft.set_limits(limits) fails FrozenConflict { .. }
+      }
+    }
+    :wait(span) => {
+      plain.wait(span.length())
+      calendar = Calendar(plain.now, calendar.limits, calendar.lists, calendar.bookings)
+    }
+  }
+}
+
+fn expect_same(plain: Model, calendar: Calendar) {
+  plain.expect_sound()
+  expect calendar.bookings.size == plain.entries.size
+  for entry in plain.entries {
+    audience = calendar.lists.get(entry.list) else panic("no list")
+    split = calendar.booking(entry.id).outcome.split(audience)
+    omitted = split.omitted.map(it => (Text(it.id), it.reason))
+    plain.expect_recipients(entry, split.included.join(""), omitted)
+  }
+}
+
+fn run(gap: Span, limit: WeeklyLimit, steps: [Step]) {
+  audiences = Map.of(List.filled_by(31, i => model.list_name(i + 1)), list => {
+    (copy list, Frozen.of(Audience.of(list.char_list().map(letter => Identifier("{letter}")))))
+  })
+
+  var plain = Model { now: Moment.epoch(), gap: gap.length(), limit }
+  var calendar = Calendar(plain.now, plain.limits(), audiences, Map())
+  for i, step in steps {
+    take_step(edit plain, edit calendar, step, "{i}")
+    expect_same(plain, calendar)
+  }
+}
+
+type Steps = List<Step> where it.size <= 40
+
+test "a calendar agrees with a plain model" (gap: Span, limit: WeeklyLimit, steps: Steps) {
+  run(gap, limit, steps)
+}
+
+test "a crowded calendar agrees with a plain model" {
+  run(:days(1), 3, model.crowded_steps(each(0..60), 50))
+}
