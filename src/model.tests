@@ -1,5 +1,5 @@
 // A slow, plain model of a calendar, which is written from the spec and calls none of the code.
-// calendar_model.tests compares a Calendar with it.
+// calendar_model.tests compares a Calendar with it, and server_model.tests the whole server.
 import random
 import ./calendar { Priority }
 import ./inbox { Limits, Reason }

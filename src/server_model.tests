@@ -1,0 +1,166 @@
+// Runs generated steps on the server's routes and on the model. The power fails at each wait and at
+// the end, so what's compared has been through the disk.
+import json { Json }
+import server/scenarios { Reply, checkpoint, move_clock, power_loss, start }
+import ./inbox { Reason }
+import ./model { Entry, Model, Span, Step, WeeklyLimit }
+import ./scenes { Office, log_in, open_office, with_server }
+
+data Omitted is Json { id: Text, reason: Text, other_mailing_at: Moment?, full_week_from: Moment? }
+data Recipients is Json { included: List<Text>, omitted: List<Omitted> }
+data Loss is Json { booking: Text, recipients: Int }
+
+data Offer is Json {
+  is_clear: Bool,
+  clear_time: Moment,
+  takes_from: List<Loss>,
+  recipients: Recipients,
+}
+
+fn Omitted.as_reason(self) -> Reason {
+  match (@reason[..], @other_mailing_at, @full_week_from) {
+    ("minimum_gap", some(other), none) => :too_close(other)
+    ("weekly_limit", none, some(from)) => :full_week(from)
+    else => panic("the reason is malformed")
+  }
+}
+
+fn expect_recipients(plain: Model, entry: Entry, found: Recipients) {
+  omitted = found.omitted.map(it => (it.id, it.as_reason()))
+  plain.expect_recipients(entry, found.included.join(""), omitted)
+}
+
+// `lists` has the id of each list that has been uploaded, by its name.
+data Trial { office: Office, plain: Model, logged_in_at: Moment, lists: Map<Text, Text> = Map() }
+
+fn Trial.path_of(self, entry: Entry) -> Text { "{@office.path}/bookings/{entry.id}" }
+
+fn Trial.asking(edit self, entry: Entry, send_at: Str) -> json.Writer {
+  if not @lists.has(entry.list) {
+    @lists[entry.list] = @office.upload(entry.list.char_list().map(it => "{it}").join(" "))
+  }
+
+  list = @lists.get(entry.list) else panic("it was just uploaded")
+  json.object().put("list", list).put("send_at", send_at).put("priority", entry.priority)
+}
+
+fn Trial.offer(edit self, entry: Entry, send_at: Str) -> Reply {
+  body = @asking(entry, send_at).finish()
+  @office.blue.post("{@office.path}/offers", body)
+}
+
+fn Trial.try_booking(edit self, entry: Entry, accept_reduced: Bool) -> Reply {
+  body = @asking(entry, "{entry.at}").put("name", "Sale").put("accept_reduced", accept_reduced)
+  @office.red.post("{@office.path}/bookings", body.finish())
+}
+
+fn Trial.book(edit self, wanted: Entry) {
+  if wanted.at <= @plain.now {
+    expect @try_booking(wanted, true).text_at("error") == "in_the_past"
+    return
+  }
+
+  earlier = copy @plain
+  @plain.book(wanted)
+  entry = copy @plain.entries[earlier.entries.size]
+
+  reply = @offer(wanted, "{wanted.at}")
+  offer = json.decode<Offer>(reply.body)
+  expect offer.clear_time == earlier.clear_time(wanted)
+  expect offer.is_clear == (offer.clear_time == wanted.at)
+  expect offer.takes_from.map(it => (it.booking, it.recipients)).sorted()
+    == @plain.losses_since(earlier)
+  expect_recipients(@plain, entry, offer.recipients)
+
+  // The clear time is still clear when it's sent back as it was written.
+  again = @offer(wanted, reply.text_at("clear_time"))
+  expect again.json_at("is_clear") == "true" and again.int_at("omitted") == 0
+  expect again.json_at("takes_from") == "[]"
+
+  is_reduced = entry.gets != entry.list
+  if is_reduced {
+    expect @try_booking(wanted, false).text_at("error") == "would_be_reduced"
+  }
+
+  id = @try_booking(wanted, is_reduced).text_at("id")
+  @plain.entries[earlier.entries.size].id = id
+}
+
+// Requests take a little time, so the server's clock runs a few seconds ahead of the model's. No
+// sending time is that soon after a whole minute.
+fn Trial.catch_up(edit self) {
+  power_loss()
+  start([])
+  move_clock(max(@plain.now - Moment.from_ms(checkpoint().at), 0s))
+
+  // A session lasts for 30 days.
+  if @plain.now - @logged_in_at > 24h * 29 {
+    @office.manager = log_in("tea-manager")
+    (@office.red, @office.blue) = (log_in("tea-red"), log_in("tea-blue"))
+    @logged_in_at = @plain.now
+  }
+}
+
+fn Trial.take_step(edit self, step: Step) {
+  match step {
+    :book(list, delay, early, priority) => {
+      at = @plain.now + delay.length() - early.by
+      @book(Entry { id: "new", list: model.list_name(list), at, priority })
+    }
+    :freeze(n) => if @plain.pick(n) is some(i) {
+      @plain.entries[i].is_frozen = true
+      expect @office.red.post("{@path_of(@plain.entries[i])}/freeze", "").status() == 200
+    }
+    :cancel(n) => if @plain.pick(n) is some(i) {
+      status = @office.red.delete(@path_of(@plain.entries[i])).status()
+      expect status == if @plain.cancel(i) { 204 } else { 409 }
+    }
+    :set_limits(gap, limit) => {
+      status = @office.set_limits(gap.length().seconds() / 60, limit).status()
+      expect status == if @plain.set_limits(gap.length(), limit) { 200 } else { 409 }
+    }
+    :wait(span) => {
+      @plain.wait(span.length())
+      @catch_up()
+    }
+  }
+}
+
+fn Trial.expect_same(self) {
+  @plain.expect_sound()
+  expect @office.blue.get("{@office.path}/bookings").int_at("bookings.size") == @plain.entries.size
+  for entry in @plain.entries {
+    reply = @office.blue.get("{@path_of(entry)}/recipients")
+    expect reply.json_at("is_final") == "{entry.is_frozen}"
+    expect_recipients(@plain, entry, json.decode<Recipients>(reply.body))
+  }
+}
+
+fn run(steps: [Step]) {
+  with_server(() => {
+    office = open_office("tea")
+    now = Moment.from_ms(checkpoint().at).round_down(1m) + 1m
+    var trial = Trial { office, plain: Model { now, gap: 24h, limit: 3 }, logged_in_at: now }
+    trial.catch_up()
+    for step in steps {
+      trial.take_step(step)
+      trial.expect_same()
+    }
+
+    trial.catch_up()
+    trial.expect_same()
+  })
+}
+
+type Steps = List<Step> where it.size <= 16
+
+test "the server agrees with a plain model" (gap: Span, limit: WeeklyLimit, steps: Steps)
+    with scenarios {
+  set_time_limit(120s)
+  run([Step.set_limits(gap, limit)] + steps)
+}
+
+test "a crowded server agrees with a plain model" with scenarios {
+  set_time_limit(120s)
+  run(model.crowded_steps(each(100..108), 30))
+}
