@@ -1,18 +1,40 @@
 // Finds where lists overlap, by giving each person one number across all of them.
-import ./audience { Audience }
+import ./audience { Audience, Identifier }
 
-// `count` people are numbered from 0, in the order that they were first seen.
-pub type People { pub readonly count: Size, by_list: Map<Text, List<u32>> }
+// `count` people are numbered from 0, in the order that they were first seen. `ids` has the
+// identifier that each number stands for.
+pub type People {
+  pub readonly count: Size,
+  by_list: Map<Text, List<u32>>,
+  pub readonly ids: ProofOnly<List<Text>>,
+}
+  // Nobody has two numbers.
+  claim @ids.size == @count and @ids.all_distinct(id => id)
 
 // Numbers everyone on the lists with these ids, which may repeat.
 pub fn People.of(list_ids: [Text], lists: Map<Text, Frozen<Audience>>) -> People {
+  // Everyone on those lists has the number that stands for their identifier.
+  claim every list_id in list_ids { result.knows(list_id, lists) }
+
   var numbers = Map<Str, u32>(), by_list = Map<Text, List<u32>>()
-  for list_id in list_ids {
+  spec var ids = List<Text>()
+  for done, list_id in list_ids {
+    invariant is_index(numbers, ids)
+    invariant every i in 0..done { by_list.has(list_ids[i]) }
+    invariant every known, on_list in by_list {
+      lists.get(known) is some(audience) and stand_for(on_list, audience.ids, ids)
+    }
+
     if by_list.has(list_id) { continue }
     audience = lists.get(list_id) else panic("a booking's list is never deleted")
 
     var on_list = List<u32>()
-    for id in audience.ids {
+    spec earlier = ids
+    for position, id in audience.ids {
+      invariant is_index(numbers, ids) and earlier.is_prefix_of(ids)
+      invariant stand_for(on_list, audience.ids[..position], ids)
+
+      spec ids = if numbers.has(id) { ids } else { ids + [id] }
       next = u32(numbers.size)
       on_list.push(numbers.get_or_insert(id, next))
     }
@@ -20,12 +42,30 @@ pub fn People.of(list_ids: [Text], lists: Map<Text, Frozen<Audience>>) -> People
     by_list[list_id] = on_list
   }
 
-  People { count: numbers.size, by_list }
+  People { count: numbers.size, by_list, ids: proof_only(ids) }
 }
 
 // The number of the person at each position in that list.
 pub fn People.on(self, list_id: Str) -> [u32] {
   @by_list.get(list_id) else panic("the list wasn't numbered")
+}
+
+pub spec fn People.knows(self, list_id: Str, lists: Map<Text, Frozen<Audience>>) -> Bool {
+  @by_list.get(list_id) is some(on_list)
+    and lists.get(list_id) is some(audience)
+    and stand_for(on_list, audience.ids, @ids)
+}
+
+pub spec fn stand_for(numbers: [u32], people: [Identifier], ids: [Text]) -> Bool {
+  numbers.size == people.size and every position in 0..numbers.size {
+    numbers[position] < ids.size and ids[numbers[position]] == people[position]
+  }
+}
+
+spec fn is_index(numbers: Map<Str, u32>, ids: [Text]) -> Bool {
+  numbers.size == ids.size
+    and (every n in 0..ids.size { numbers.get(ids[n]) is some(number) and number == n })
+    and every id, n in numbers { n < ids.size and ids[n] == id }
 }
 
 test "someone who is on two lists has one number" {
