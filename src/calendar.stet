@@ -1,6 +1,7 @@
 // One client's bookings, and who gets each. Nothing here uses the store or the clock.
 import ./audience { Audience }
 import ./inbox { Inbox, Limits }
+import ./inboxes
 import ./outcome { Outcome }
 import ./people { People }
 
@@ -124,23 +125,16 @@ fn Calendar.reallocate(edit self) {
 fn Calendar.allocate(edit self) {
   ranking = @ranking()
   people = People.of(ranking.map(id => @booking(id).mailing.list_id), @lists)
-  var inboxes = List.filled(people.count, Inbox())
+  var all = List.filled(people.count, Inbox())
   for id in ranking {
     edit booking = @bookings.get(id) else panic("there's no such booking")
     (on_list, at) = (people.on(booking.mailing.list_id), booking.mailing.send_at)
     match booking.status {
-      :sent => for position, person in on_list {
-        if booking.outcome.includes(position) { inboxes[person].record(at) }
+      :sent => inboxes.record(edit all, on_list, booking.outcome, at)
+      :frozen => if not inboxes.admit_all(edit all, on_list, booking.outcome, @limits, at) {
+        fail FrozenConflict { booking: id }
       }
-      :frozen => for position, person in on_list {
-        if booking.outcome.includes(position) and inboxes[person].admit(@limits, at) is not none {
-          fail FrozenConflict { booking: id }
-        }
-      }
-      :open => {
-        verdicts = on_list.map(person => inboxes[person].admit(@limits, at))
-        booking.outcome = Frozen.of(Outcome.of(verdicts))
-      }
+      :open => booking.outcome = Frozen.of(inboxes.admit_each(edit all, on_list, @limits, at))
     }
   }
 }

@@ -127,40 +127,40 @@ spec fn is_in_order(times: [Moment]) -> Bool {
   }
 }
 
-spec fn is_in_week(time: Moment, start: Moment) -> Bool {
+pub spec fn is_in_week(time: Moment, start: Moment) -> Bool {
   0 <= time.micros() - start.micros() < week_micros
 }
 
-spec fn count_in_week(times: [Moment], start: Moment) -> Int {
+pub spec fn count_in_week(times: [Moment], start: Moment) -> Int {
   times.count(time => is_in_week(time, start))
 }
 
-spec fn are_too_close(a: Moment, b: Moment, limits: Limits) -> Bool {
+pub spec fn are_too_close(a: Moment, b: Moment, limits: Limits) -> Bool {
   (a.micros() - b.micros()).abs() < limits.min_gap_minutes * 60 * 1_000_000
 }
 
-spec fn keeps_gap(times: [Moment], limits: Limits, at: Moment) -> Bool {
+pub spec fn keeps_gap(times: [Moment], limits: Limits, at: Moment) -> Bool {
   every time in times { not are_too_close(time, at, limits) }
 }
 
-spec fn has_room(times: [Moment], limits: Limits, at: Moment) -> Bool {
+pub spec fn has_room(times: [Moment], limits: Limits, at: Moment) -> Bool {
   keeps_gap(times, limits, at) and every start: Moment {
     if is_in_week(at, start) { count_in_week(times, start) < limits.weekly_limit }
   }
 }
 
-spec fn all_have_room(inboxes: [Inbox], limits: Limits, at: Moment) -> Bool {
+pub spec fn all_have_room(inboxes: [Inbox], limits: Limits, at: Moment) -> Bool {
   every inbox in inboxes { has_room(inbox.times, limits, at) }
 }
 
 // At each time from `start` until `end`, someone has no room.
-spec fn is_blocked(inboxes: [Inbox], limits: Limits, start: Moment, end: Moment) -> Bool {
+pub spec fn is_blocked(inboxes: [Inbox], limits: Limits, start: Moment, end: Moment) -> Bool {
   every time: Moment {
     if start <= time < end { not all_have_room(inboxes, limits, time) }
   }
 }
 
-spec fn is_true_reason(reason: Reason, times: [Moment], limits: Limits, at: Moment) -> Bool {
+pub spec fn is_true_reason(reason: Reason, times: [Moment], limits: Limits, at: Moment) -> Bool {
   match reason {
     :too_close(other) => times.has(other) and are_too_close(other, at, limits)
     :full_week(start) =>
@@ -169,7 +169,12 @@ spec fn is_true_reason(reason: Reason, times: [Moment], limits: Limits, at: Mome
 }
 
 // If both limits leave someone out, the reason has to be the gap.
-spec fn is_right_verdict(verdict: Reason?, times: [Moment], limits: Limits, at: Moment) -> Bool {
+pub spec fn is_right_verdict(
+  verdict: Reason?,
+  times: [Moment],
+  limits: Limits,
+  at: Moment,
+) -> Bool {
   match verdict {
     none => has_room(times, limits, at)
     some(reason) => is_true_reason(reason, times, limits, at)

@@ -1,6 +1,7 @@
 // What a booking would cost, and when it would cost nothing.
 import ./calendar { Calendar, Mailing }
 import ./inbox { Inbox }
+import ./inboxes
 import ./outcome { Outcome }
 import ./people { People }
 
@@ -16,8 +17,8 @@ pub fn compare(before: Calendar, after: Calendar, mailing: Mailing) -> Offer {
     if recipients > 0 { Loss { booking: id, recipients } } else { none }
   })
 
-  inboxes = inboxes_of(before, mailing.list_id)
-  Offer { clear_time: inbox.first_clear_time(inboxes, before.limits, mailing.send_at), losses }
+  found = inboxes_of(before, mailing.list_id)
+  Offer { clear_time: inbox.first_clear_time(found, before.limits, mailing.send_at), losses }
 }
 
 fn count_lost(before: Outcome, after: Outcome) -> Int {
@@ -35,14 +36,11 @@ fn inboxes_of(calendar: Calendar, list_id: Text) -> List<Inbox> {
 
   // The list goes first, so that its people have the lowest numbers.
   people = People.of([list_id] + bookings.map(it => it.mailing.list_id), calendar.lists)
-  var inboxes = List.filled(people.on(list_id).size, Inbox())
+  var found = List.filled(people.on(list_id).size, Inbox())
   for booking in bookings {
-    for position, person in people.on(booking.mailing.list_id) {
-      if person < inboxes.size and booking.outcome.includes(position) {
-        inboxes[person].record(booking.mailing.send_at)
-      }
-    }
+    on_list = people.on(booking.mailing.list_id)
+    inboxes.record(edit found, on_list, booking.outcome, booking.mailing.send_at)
   }
 
-  inboxes
+  found
 }

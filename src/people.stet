@@ -10,6 +10,7 @@ pub type People {
 }
   // Nobody has two numbers.
   claim @ids.size == @count and @ids.all_distinct(id => id)
+  claim every _, on_list in @by_list { on_list.all_distinct(n => n) }
 
 // Numbers everyone on the lists with these ids, which may repeat.
 pub fn People.of(list_ids: [Text], lists: Map<Text, Frozen<Audience>>) -> People {
@@ -40,6 +41,10 @@ pub fn People.of(list_ids: [Text], lists: Map<Text, Frozen<Audience>>) -> People
     }
 
     by_list[list_id] = on_list
+  }
+
+  prove every known, on_list in by_list { on_list.all_distinct(n => n) } by {
+    if lists.get(known) is some(audience) { audience.has_nobody_twice() }
   }
 
   People { count: numbers.size, by_list, ids: proof_only(ids) }
