@@ -1,7 +1,12 @@
 // One client's bookings, and who gets each. Nothing here uses the store or the clock.
+part promises, proofs/allocation
+
 import ./audience { Audience }
-import ./inbox { Inbox, Limits }
-import ./inboxes
+import ./inbox {
+  Inbox, Limits, Reason, are_too_close, count_in_week, has_room, is_in_week, is_less_busy, is_near,
+  is_right_verdict,
+}
+import ./inboxes { have_gained, is_included }
 import ./outcome { Outcome }
 import ./people { People }
 
@@ -51,6 +56,7 @@ pub type Calendar {
   pub readonly lists: Map<Text, Frozen<Audience>>,
   pub readonly bookings: Map<Text, Booking>,
 }
+  claim every _, booking in @bookings { booking.status is :sent or booking.mailing.send_at > @now }
 
 pub fn Calendar.new(
   now: Moment,
@@ -109,9 +115,16 @@ pub fn Calendar.set_limits(edit self, limits: Limits) {
 
 // The ids of the bookings that are still to be sent, or count against one that is, by rank.
 pub fn Calendar.ranking(self) -> List<Text> {
-  ids = @bookings.filter_map((id, it) => {
-    if @now - it.mailing.send_at < @limits.reach() { some(copy id) } else { none }
-  })
+  claim @is_ranking(result)
+
+  var ids = List<Text>()
+  for id, booking in @bookings {
+    invariant ids.all_distinct(it => it)
+    invariant every it in ids { @bookings.has(it) and not _rest.has(it) }
+    invariant every key, it in @bookings { _rest.has(key) or ids.has(key) or @is_long_gone(it) }
+
+    if @now - booking.mailing.send_at < @limits.reach() { ids.push(id) }
+  }
 
   ids.sorted_by(id => @booking(id).rank())
 }
@@ -123,18 +136,61 @@ fn Calendar.reallocate(edit self) {
 // Works out every open booking's recipients from scratch, so that none depends on how the calendar
 // came to be as it is. Each booking in turn takes everyone who still has room for it.
 fn Calendar.allocate(edit self) {
+  claim @is_reshared(old self)
+  claim if succeeds { @keeps_limits() }
+
   ranking = @ranking()
   people = People.of(ranking.map(id => @booking(id).mailing.list_id), @lists)
   var all = List.filled(people.count, Inbox())
-  for id in ranking {
-    edit booking = @bookings.get(id) else panic("there's no such booking")
-    (on_list, at) = (people.on(booking.mailing.list_id), booking.mailing.send_at)
-    match booking.status {
-      :sent => inboxes.record(edit all, on_list, booking.outcome, at)
-      :frozen => if not inboxes.admit_all(edit all, on_list, booking.outcome, @limits, at) {
-        fail FrozenConflict { booking: id }
-      }
-      :open => booking.outcome = Frozen.of(inboxes.admit_each(edit all, on_list, @limits, at))
-    }
+  for done, id in ranking {
+    invariant @is_reshared(old self) and @are_decided(ranking[..done])
+    invariant all.size == people.count and @has_filled(all, people, ranking[..done])
+
+    prove ranking[..done + 1] == ranking[..done] + [id]
+    @give_turn(id, people, edit all, proof_only(ranking[..done]))
   }
+
+  proof @turns_keep_limits(ranking)
+}
+
+// `all` has everyone's inbox, with the mail from the bookings whose turn came `earlier`.
+fn Calendar.give_turn(
+  edit self,
+  id: Text,
+  people: People,
+  edit all: List<Inbox>,
+  earlier: ProofOnly<List<Text>>,
+) {
+  proved require @bookings.get(id) is some(it) and people.knows(it.mailing.list_id, @lists)
+  proved require all.size == people.count and @has_filled(all, people, earlier)
+  proved require @are_decided(earlier) and not earlier.has(id)
+  claim @is_reshared(old self) and all.size == people.count
+  claim if succeeds {
+    @has_filled(all, people, earlier + [id]) and @are_decided(earlier + [id])
+  }
+
+  edit booking = @bookings.get(id) else panic("there's no such booking")
+  (on_list, at) = (people.on(booking.mailing.list_id), booking.mailing.send_at)
+  match booking.status {
+    :sent => inboxes.record(edit all, on_list, booking.outcome, at)
+    :frozen => if not inboxes.admit_all(edit all, on_list, booking.outcome, @limits, at) {
+      fail FrozenConflict { booking: id }
+    }
+    :open => booking.outcome = Frozen.of(inboxes.admit_each(edit all, on_list, @limits, at))
+  }
+
+  proof @keeps_earlier_turns(old self, earlier, id)
+  proof @fills_one_more(all, old all, people, earlier, id, @booking(id))
+  prove every n in 0..all.size {
+    has_room((old all)[n].times, @limits, at)
+        == has_room(@mail(earlier, people.ids[n]), @limits, at)
+      and every verdict: Reason? {
+        is_right_verdict(verdict, (old all)[n].times, @limits, at)
+          == is_right_verdict(verdict, @mail(earlier, people.ids[n]), @limits, at)
+      }
+  } by {
+    inbox.order_is_ignored((old all)[n].times, @mail(earlier, people.ids[n]), @limits, at)
+  }
+
+  prove @is_decided(earlier, id)
 }

@@ -182,6 +182,32 @@ pub spec fn is_right_verdict(
   }
 }
 
+// Whether either mailing could count against the other.
+pub spec fn is_near(a: Moment, b: Moment, limits: Limits) -> Bool {
+  are_too_close(a, b, limits) or (a.micros() - b.micros()).abs() < week_micros
+}
+
+// Whatever stands in the way of a mailing at this time among `few` does among `many` too.
+pub spec fn is_less_busy(few: [Moment], many: [Moment], limits: Limits, at: Moment) -> Bool {
+  (every time in few {
+    if are_too_close(time, at, limits) { many.has(time) }
+  })
+    and every start: Moment {
+      if is_in_week(at, start) { count_in_week(few, start) <= count_in_week(many, start) }
+    }
+}
+
+pub proof fn order_is_ignored(a: [Moment], b: [Moment], limits: Limits, at: Moment) {
+  require is_permutation(a, b)
+  claim has_room(a, limits, at) == has_room(b, limits, at)
+  claim every verdict: Reason? {
+    is_right_verdict(verdict, a, limits, at) == is_right_verdict(verdict, b, limits, at)
+  }
+
+  permutation_has_same_items(a, b)
+  prove every start: Moment { count_in_week(a, start) == count_in_week(b, start) }
+}
+
 // If a week holds `limit` of the times, some `limit` neighbors are in it, around any place in it.
 proof fn full_week_has_a_run(times: [Moment], start: Moment, place: Int, limit: Int) {
   require is_in_order(times), 0 <= place <= times.size, limit >= 1
