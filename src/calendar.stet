@@ -4,7 +4,7 @@ part promises, proofs/allocation
 import ./audience { Audience }
 import ./inbox {
   Inbox, Limits, Reason, are_too_close, count_in_week, has_room, is_in_week, is_less_busy, is_near,
-  is_right_verdict,
+  is_right_verdict, is_true_reason,
 }
 import ./inboxes { have_gained, is_included }
 import ./outcome { Outcome }
@@ -137,7 +137,7 @@ fn Calendar.reallocate(edit self) {
 // came to be as it is. Each booking in turn takes everyone who still has room for it.
 fn Calendar.allocate(edit self) {
   claim @is_reshared(old self)
-  claim if succeeds { @keeps_limits() }
+  claim if succeeds { @keeps_limits() and @is_fair() and @blames_gap_first() }
 
   ranking = @ranking()
   people = People.of(ranking.map(id => @booking(id).mailing.list_id), @lists)
@@ -151,6 +151,7 @@ fn Calendar.allocate(edit self) {
   }
 
   proof @turns_keep_limits(ranking)
+  proof @turns_are_fair(ranking)
 }
 
 // `all` has everyone's inbox, with the mail from the bookings whose turn came `earlier`.

@@ -52,6 +52,50 @@ pub spec fn outranks(a: Booking, b: Booking) -> Bool {
   a.number < b.number
 }
 
+pub spec fn Calendar.is_ahead(self, id: Text, other: Text) -> Bool {
+  @bookings.get(id) is some(a) and @bookings.get(other) is some(b) and outranks(a, b)
+}
+
+// The other bookings that this one may lose a recipient to.
+pub spec fn Calendar.rivals(self, id: Text) -> [Text] {
+  @ids().filter(other => other != id and not @is_ahead(id, other))
+}
+
+// An open booking has a verdict for everyone on its list. It leaves someone out only for a reason
+// that's true of what they get from its rivals, and so never because of a lower priority that's
+// open.
+pub spec fn Calendar.is_fair(self) -> Bool {
+  every id, booking in @bookings {
+    if booking.status is :open {
+      @lists.get(booking.mailing.list_id) is some(audience)
+        and booking.outcome.size() == audience.ids.size
+        and every position, person in audience.ids {
+          if booking.outcome.verdict(position) is some(reason) {
+            is_true_reason(reason, @mail(@rivals(id), person), @limits, booking.mailing.send_at)
+          }
+        }
+    }
+  }
+}
+
+// An open booking blames the weekly limit only if none that outranks it is too close.
+pub spec fn Calendar.blames_gap_first(self) -> Bool {
+  every id, booking in @bookings {
+    if booking.status is :open and @lists.get(booking.mailing.list_id) is some(audience) {
+      every position, person in audience.ids {
+        if position < booking.outcome.size()
+            and booking.outcome.verdict(position) is some(:full_week(_)) {
+          every other: Text {
+            if @is_ahead(other, id) and @reaches(other, person) {
+              not are_too_close(@time_of(other), booking.mailing.send_at, @limits)
+            }
+          }
+        }
+      }
+    }
+  }
+}
+
 // All that differs from `before` is who gets the open bookings.
 pub spec fn Calendar.is_reshared(self, before: Calendar) -> Bool {
   @now == before.now

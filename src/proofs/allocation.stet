@@ -15,10 +15,6 @@ spec fn Calendar.is_long_gone(self, booking: Booking) -> Bool {
   booking.mailing.send_at <= @now and not is_near(booking.mailing.send_at, @now, @limits)
 }
 
-spec fn Calendar.is_ahead(self, id: Text, other: Text) -> Bool {
-  @bookings.get(id) is some(a) and @bookings.get(other) is some(b) and outranks(a, b)
-}
-
 spec fn Calendar.is_unsent(self, id: Text) -> Bool {
   @bookings.get(id) is some(booking) and booking.status is not :sent
 }
@@ -263,5 +259,44 @@ proof fn Calendar.turns_keep_limits(self, ranking: [Text]) {
     }
   } by {
     @turn_keeps_limits(ranking, i, person)
+  }
+}
+
+proof fn Calendar.knows_rivals(self, id: Text) {
+  claim @rivals(id).all_distinct(other => other)
+  claim every other: Text {
+    @rivals(id).has(other) == (@bookings.has(other) and other != id and not @is_ahead(id, other))
+  }
+
+  @has_each_id_once()
+}
+
+proof fn Calendar.turns_are_fair(self, ranking: [Text]) {
+  require @is_ranking(ranking), @are_decided(ranking)
+  claim @is_fair() and @blames_gap_first()
+
+  prove every i in 0..ranking.size {
+    every person: Text {
+      is_less_busy(
+        @mail(ranking[..i], person),
+        @mail(@rivals(ranking[i]), person),
+        @limits,
+        @time_of(ranking[i]),
+      )
+    }
+  } by {
+    @knows_rivals(ranking[i])
+    less_mail(self, ranking[..i], self, @rivals(ranking[i]), person, @time_of(ranking[i]))
+  }
+
+  prove every i in 0..ranking.size {
+    every j in 0..i {
+      every person: Text {
+        if @reaches(ranking[j], person) { @mail(ranking[..i], person).has(@time_of(ranking[j])) }
+      }
+    }
+  } by {
+    @mail_is_from_bookings(ranking[..i], person)
+    prove ranking[..i].has(ranking[j])
   }
 }
