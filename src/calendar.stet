@@ -1,5 +1,5 @@
 // One client's bookings, and who gets each. Nothing here uses the store or the clock.
-part promises, proofs/allocation
+part promises, proofs/allocation, proofs/carrying
 
 import ./audience { Audience }
 import ./inbox {
@@ -44,7 +44,6 @@ pub fn Booking.is_recent(self, now: Moment) -> Bool { now - @mailing.send_at < i
 // Of two bookings that contest a recipient, the one with the lower rank keeps them.
 fn Booking.rank(self) -> (Int, Int, Int) { (Int(@status), -@mailing.priority, @number) }
 
-// After a refusal, the calendar may be half changed, so drop it.
 pub type Refusal = no_such_list | in_the_past | over_quota | still_counts
 
 // This booking is frozen and unsent, and its recipients don't fit the limits.
@@ -64,8 +63,22 @@ pub fn Calendar.new(
   take lists: Map<Text, Frozen<Audience>>,
   take bookings: Map<Text, Booking>,
 ) -> Calendar {
+  // A sound calendar is still sound at any other time.
+  claim every saved: Calendar {
+    if saved.is_made_of(limits, old lists, old bookings) and saved.is_sound() { result.is_sound() }
+  }
+
   for _, edit booking in bookings { booking.status = booking.status_at(now) }
-  Calendar { now, limits, lists, bookings }
+  calendar = Calendar { now, limits, lists, bookings }
+  prove every saved: Calendar {
+    if saved.is_made_of(limits, old lists, old bookings) and saved.is_sound() {
+      calendar.is_sound()
+    }
+  } by {
+    calendar.stays_sound(saved)
+  }
+
+  calendar
 }
 
 pub fn Calendar.booking(self, id: Str) -> read Booking {
@@ -74,6 +87,8 @@ pub fn Calendar.booking(self, id: Str) -> read Booking {
 
 pub fn Calendar.book(edit self, id: Str, name: Str, team: Text?, mailing: Mailing) {
   require not @bookings.has(id)
+  claim if succeeds { @is_shared_out() } else { identical(self, old self) }
+  claim if (old self).is_sound() { @is_sound() }
 
   size = (@lists.get(mailing.list_id) else fail Refusal.no_such_list).size()
   if mailing.send_at <= @now { fail Refusal.in_the_past }
@@ -95,22 +110,32 @@ fn Calendar.has_room(self, size: Size) -> Bool {
 // Nobody's recipients change: the booking keeps only those who had room for it beside all the
 // others.
 pub fn Calendar.freeze(edit self, id: Str) {
+  claim @follows(old self)
+  claim if (old self).is_sound() { @is_sound() } by { @stays_sound(old self) }
+
   edit booking = @bookings.get(id) else panic("there's no such booking")
   if booking.status is :open { booking.status = :frozen }
 }
 
 // Cancels a booking that hasn't been sent, or forgets one that can no longer count.
 pub fn Calendar.remove(edit self, id: Str) {
+  claim if (old self).is_sound() { @is_sound() }
+
   is_sent = @booking(id).status is :sent
   if is_sent and @booking(id).is_recent(@now) { fail Refusal.still_counts }
   @bookings.swap_remove(id)
   if not is_sent { @reallocate() }
+  prove if is_sent and (old self).is_sound() { @is_sound() } by { @stays_sound(old self) }
 }
 
 // Fails with a FrozenConflict if only changing a frozen list could meet the new limits.
 pub fn Calendar.set_limits(edit self, limits: Limits) {
-  @limits = limits
-  @allocate()
+  claim if succeeds { @limits == limits and @is_shared_out() } else { identical(self, old self) }
+  claim if (old self).is_sound() { @is_sound() }
+
+  var draft = Calendar { ..self, limits }
+  draft.allocate()
+  self = draft
 }
 
 // The ids of the bookings that are still to be sent, or count against one that is, by rank.
@@ -137,7 +162,7 @@ fn Calendar.reallocate(edit self) {
 // came to be as it is. Each booking in turn takes everyone who still has room for it.
 fn Calendar.allocate(edit self) {
   claim @is_reshared(old self)
-  claim if succeeds { @keeps_limits() and @is_fair() and @blames_gap_first() }
+  claim if succeeds { @is_shared_out() }
 
   ranking = @ranking()
   people = People.of(ranking.map(id => @booking(id).mailing.list_id), @lists)

@@ -44,8 +44,7 @@ fn take_step(edit plain: Model, edit calendar: Calendar, step: Step, id: Text) {
       if plain.set_limits(gap.length(), limit) {
         calendar.set_limits(limits)
       } else {
-        var draft = copy calendar
-        expect draft.set_limits(limits) fails FrozenConflict { .. }
+        expect calendar.set_limits(limits) fails FrozenConflict { .. }
       }
     }
     :wait(span) => {

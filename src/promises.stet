@@ -2,6 +2,13 @@
 // and don't use the code's numbering or ranking.
 part of calendar
 
+pub spec fn Calendar.is_sound(self) -> Bool { @keeps_limits() and @is_fair() and @has_no_ties() }
+
+// What holds once the recipients have been shared out, whatever they were before.
+pub spec fn Calendar.is_shared_out(self) -> Bool {
+  @keeps_limits() and @is_fair() and @blames_gap_first()
+}
+
 // Whether that booking includes this person.
 pub spec fn Calendar.reaches(self, id: Text, person: Text) -> Bool {
   @bookings.get(id) is some(booking)
@@ -56,41 +63,49 @@ pub spec fn Calendar.is_ahead(self, id: Text, other: Text) -> Bool {
   @bookings.get(id) is some(a) and @bookings.get(other) is some(b) and outranks(a, b)
 }
 
+pub spec fn Calendar.has_no_ties(self) -> Bool {
+  every id, a in @bookings {
+    every other, b in @bookings { id == other or a.number != b.number }
+  }
+}
+
 // The other bookings that this one may lose a recipient to.
 pub spec fn Calendar.rivals(self, id: Text) -> [Text] {
   @ids().filter(other => other != id and not @is_ahead(id, other))
 }
 
-// An open booking has a verdict for everyone on its list. It leaves someone out only for a reason
-// that's true of what they get from its rivals, and so never because of a lower priority that's
-// open.
+// An open booking leaves someone out only because of what they get from its rivals, and so never
+// for a lower priority that's still open.
 pub spec fn Calendar.is_fair(self) -> Bool {
   every id, booking in @bookings {
-    if booking.status is :open {
-      @lists.get(booking.mailing.list_id) is some(audience)
-        and booking.outcome.size() == audience.ids.size
-        and every position, person in audience.ids {
-          if booking.outcome.verdict(position) is some(reason) {
-            is_true_reason(reason, @mail(@rivals(id), person), @limits, booking.mailing.send_at)
-          }
-        }
-    }
+    if booking.status is :open { @has_true_reasons(id, booking) }
   }
 }
 
-// An open booking blames the weekly limit only if none that outranks it is too close.
+// It has a verdict for everyone on its list, and each reason is true of its rivals' mail.
+pub spec fn Calendar.has_true_reasons(self, id: Text, booking: Booking) -> Bool {
+  @lists.get(booking.mailing.list_id) is some(audience)
+    and booking.outcome.size() == audience.ids.size
+    and every position, person in audience.ids {
+      if booking.outcome.verdict(position) is some(reason) {
+        is_true_reason(reason, @mail(@rivals(id), person), @limits, booking.mailing.send_at)
+      }
+    }
+}
+
 pub spec fn Calendar.blames_gap_first(self) -> Bool {
   every id, booking in @bookings {
-    if booking.status is :open and @lists.get(booking.mailing.list_id) is some(audience) {
-      every position, person in audience.ids {
-        if position < booking.outcome.size()
-            and booking.outcome.verdict(position) is some(:full_week(_)) {
-          every other: Text {
-            if @is_ahead(other, id) and @reaches(other, person) {
-              not are_too_close(@time_of(other), booking.mailing.send_at, @limits)
-            }
-          }
-        }
+    if booking.status is :open { @has_gap_first(id, booking) }
+  }
+}
+
+// It blames the weekly limit only if no booking that outranks it is too close for that person.
+pub spec fn Calendar.has_gap_first(self, id: Text, booking: Booking) -> Bool {
+  audience = @lists.get(booking.mailing.list_id) else return false
+  booking.outcome.size() == audience.ids.size and every position, person in audience.ids {
+    booking.outcome.verdict(position) is not some(:full_week(_)) or every other: Text {
+      if @is_ahead(other, id) and @reaches(other, person) {
+        not are_too_close(@time_of(other), booking.mailing.send_at, @limits)
       }
     }
   }
@@ -115,4 +130,38 @@ pub spec fn is_kept(was: Booking, booking: Booking) -> Bool {
     and booking.number == was.number
     and booking.status == was.status
     and (was.status is :open or identical(booking.outcome, was.outcome))
+}
+
+// Since `before`, bookings have only been frozen, sent, or forgotten once they were long gone.
+pub spec fn Calendar.follows(self, before: Calendar) -> Bool {
+  @limits == before.limits and every id: Text {
+    match (before.bookings.get(id), @bookings.get(id)) {
+      (some(was), some(booking)) => Int(booking.status) <= Int(was.status)
+        and booking.mailing == was.mailing
+        and booking.number == was.number
+        and booking.outcome == was.outcome
+        and @lists.get(was.mailing.list_id) == before.lists.get(was.mailing.list_id)
+      (some(was), none) => @is_long_gone(was)
+      (none, now) => now is none
+    }
+  }
+}
+
+// It's too old to count against any mailing that's still to be sent.
+pub spec fn Calendar.is_long_gone(self, booking: Booking) -> Bool {
+  booking.mailing.send_at <= @now and not is_near(booking.mailing.send_at, @now, @limits)
+}
+
+// It has those limits and bookings, and the same lists for them.
+pub spec fn Calendar.is_made_of(
+  self,
+  limits: Limits,
+  lists: Map<Text, Frozen<Audience>>,
+  bookings: Map<Text, Booking>,
+) -> Bool {
+  @limits == limits
+    and (every id: Text { @bookings.get(id) == bookings.get(id) })
+    and every _, it in @bookings {
+      @lists.get(it.mailing.list_id) == lists.get(it.mailing.list_id)
+    }
 }

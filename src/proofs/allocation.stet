@@ -11,10 +11,6 @@ spec fn Calendar.is_ranking(self, ranking: [Text]) -> Bool {
     }
 }
 
-spec fn Calendar.is_long_gone(self, booking: Booking) -> Bool {
-  booking.mailing.send_at <= @now and not is_near(booking.mailing.send_at, @now, @limits)
-}
-
 spec fn Calendar.is_unsent(self, id: Text) -> Bool {
   @bookings.get(id) is some(booking) and booking.status is not :sent
 }
@@ -271,32 +267,43 @@ proof fn Calendar.knows_rivals(self, id: Text) {
   @has_each_id_once()
 }
 
+// Those that had their turn earlier are among its rivals, and include all that outrank it.
+proof fn Calendar.turn_is_fair(self, ranking: [Text], i: Int, booking: Booking) {
+  require @is_ranking(ranking), 0 <= i < ranking.size, @is_decided(ranking[..i], ranking[i])
+  require identical(@bookings.get(ranking[i]), some(booking)), booking.status is :open
+  claim @has_true_reasons(ranking[i], booking)
+  claim @has_gap_first(ranking[i], booking)
+
+  (id, earlier, at) = (ranking[i], ranking[..i], booking.mailing.send_at)
+  @knows_rivals(id)
+  prove every person: Text {
+    is_less_busy(@mail(earlier, person), @mail(@rivals(id), person), @limits, at)
+  } by {
+    less_mail(self, earlier, self, @rivals(id), person, at)
+  }
+
+  prove every other: Text {
+    if @is_ahead(other, id) and is_near(@time_of(other), at, @limits) { earlier.has(other) }
+  }
+
+  prove every person: Text {
+    every other in earlier {
+      if @reaches(other, person) { @mail(earlier, person).has(@time_of(other)) }
+    }
+  } by {
+    @mail_is_from_bookings(earlier, person)
+  }
+}
+
 proof fn Calendar.turns_are_fair(self, ranking: [Text]) {
   require @is_ranking(ranking), @are_decided(ranking)
   claim @is_fair() and @blames_gap_first()
 
   prove every i in 0..ranking.size {
-    every person: Text {
-      is_less_busy(
-        @mail(ranking[..i], person),
-        @mail(@rivals(ranking[i]), person),
-        @limits,
-        @time_of(ranking[i]),
-      )
+    if @bookings.get(ranking[i]) is some(booking) and booking.status is :open {
+      @has_true_reasons(ranking[i], booking) and @has_gap_first(ranking[i], booking)
     }
   } by {
-    @knows_rivals(ranking[i])
-    less_mail(self, ranking[..i], self, @rivals(ranking[i]), person, @time_of(ranking[i]))
-  }
-
-  prove every i in 0..ranking.size {
-    every j in 0..i {
-      every person: Text {
-        if @reaches(ranking[j], person) { @mail(ranking[..i], person).has(@time_of(ranking[j])) }
-      }
-    }
-  } by {
-    @mail_is_from_bookings(ranking[..i], person)
-    prove ranking[..i].has(ranking[j])
+    if @bookings.get(ranking[i]) is some(it) { @turn_is_fair(ranking, i, it) }
   }
 }
