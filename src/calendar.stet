@@ -1,10 +1,10 @@
 // One client's bookings, and who gets each. Nothing here uses the store or the clock.
-part promises, proofs/allocation, proofs/carrying
+part clear_time, promises, proofs/allocation, proofs/carrying
 
 import ./audience { Audience }
 import ./inbox {
-  Inbox, Limits, Reason, are_too_close, count_in_week, has_room, is_in_week, is_less_busy, is_near,
-  is_right_verdict, is_true_reason,
+  Inbox, Limits, Reason, all_have_room, are_too_close, count_in_week, has_room, is_in_week,
+  is_less_busy, is_near, is_right_verdict, is_true_reason,
 }
 import ./inboxes { have_gained, is_included }
 import ./outcome { Outcome }

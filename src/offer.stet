@@ -1,9 +1,6 @@
 // What a booking would cost, and when it would cost nothing.
 import ./calendar { Calendar, Mailing }
-import ./inbox { Inbox }
-import ./inboxes
 import ./outcome { Outcome }
-import ./people { People }
 
 // The booking with this id would lose that many of the recipients that it has now.
 pub data Loss { booking: Text, recipients: Int }
@@ -12,13 +9,14 @@ pub data Offer { clear_time: Moment, losses: List<Loss> }
 
 // `after` is the calendar `before`, once this mailing has been booked on it.
 pub fn compare(before: Calendar, after: Calendar, mailing: Mailing) -> Offer {
+  claim before.is_clear(mailing.list_id, result.clear_time)
+
   losses = before.ranking().filter_map(id => {
     recipients = count_lost(before.booking(id).outcome, after.booking(id).outcome)
     if recipients > 0 { Loss { booking: id, recipients } } else { none }
   })
 
-  found = inboxes_of(before, mailing.list_id)
-  Offer { clear_time: inbox.first_clear_time(found, before.limits, mailing.send_at), losses }
+  Offer { clear_time: before.clear_time(mailing.list_id, mailing.send_at), losses }
 }
 
 fn count_lost(before: Outcome, after: Outcome) -> Int {
@@ -28,19 +26,4 @@ fn count_lost(before: Outcome, after: Outcome) -> Int {
   }
 
   lost
-}
-
-// What each person on that list gets, from bookings of any priority.
-fn inboxes_of(calendar: Calendar, list_id: Text) -> List<Inbox> {
-  bookings = calendar.ranking().map(id => copy calendar.booking(id))
-
-  // The list goes first, so that its people have the lowest numbers.
-  people = People.of([list_id] + bookings.map(it => it.mailing.list_id), calendar.lists)
-  var found = List.filled(people.on(list_id).size, Inbox())
-  for booking in bookings {
-    on_list = people.on(booking.mailing.list_id)
-    inboxes.record(edit found, on_list, booking.outcome, booking.mailing.send_at)
-  }
-
-  found
 }

@@ -16,11 +16,18 @@ pub type People {
 pub fn People.of(list_ids: [Text], lists: Map<Text, Frozen<Audience>>) -> People {
   // Everyone on those lists has the number that stands for their identifier.
   claim every list_id in list_ids { result.knows(list_id, lists) }
+  claim starts_with_first(result.ids, list_ids, lists)
 
   var numbers = Map<Str, u32>(), by_list = Map<Text, List<u32>>()
   spec var ids = List<Text>()
   for done, list_id in list_ids {
     invariant is_index(numbers, ids)
+    invariant if done == 0 {
+      ids.is_empty() and by_list.is_empty()
+    } else {
+      starts_with_first(ids, list_ids, lists)
+    }
+
     invariant every i in 0..done { by_list.has(list_ids[i]) }
     invariant every known, on_list in by_list {
       lists.get(known) is some(audience) and stand_for(on_list, audience.ids, ids)
@@ -31,9 +38,13 @@ pub fn People.of(list_ids: [Text], lists: Map<Text, Frozen<Audience>>) -> People
 
     var on_list = List<u32>()
     spec earlier = ids
+    proof audience.has_nobody_twice()
     for position, id in audience.ids {
       invariant is_index(numbers, ids) and earlier.is_prefix_of(ids)
       invariant stand_for(on_list, audience.ids[..position], ids)
+      invariant if done == 0 {
+        ids.size == position and every i in 0..position { ids[i] == audience.ids[i] }
+      }
 
       spec ids = if numbers.has(id) { ids } else { ids + [id] }
       next = u32(numbers.size)
@@ -65,6 +76,17 @@ pub spec fn stand_for(numbers: [u32], people: [Identifier], ids: [Text]) -> Bool
   numbers.size == people.size and every position in 0..numbers.size {
     numbers[position] < ids.size and ids[numbers[position]] == people[position]
   }
+}
+
+// The people on the first list have the lowest numbers, in its order.
+pub spec fn starts_with_first(
+  ids: [Text],
+  list_ids: [Text],
+  lists: Map<Text, Frozen<Audience>>,
+) -> Bool {
+  first = list_ids.first() else return true
+  audience = lists.get(first) else return false
+  audience.ids.size <= ids.size and every position, id in audience.ids { ids[position] == id }
 }
 
 spec fn is_index(numbers: Map<Str, u32>, ids: [Text]) -> Bool {

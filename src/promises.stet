@@ -111,6 +111,12 @@ pub spec fn Calendar.has_gap_first(self, id: Text, booking: Booking) -> Bool {
   }
 }
 
+// Everyone on that list has room for a mailing at this time, beside every booking of any priority.
+pub spec fn Calendar.is_clear(self, list_id: Text, at: Moment) -> Bool {
+  audience = @lists.get(list_id) else return false
+  every person in audience.ids { has_room(@mail(@ids(), person), @limits, at) }
+}
+
 // All that differs from `before` is who gets the open bookings.
 pub spec fn Calendar.is_reshared(self, before: Calendar) -> Bool {
   @now == before.now
