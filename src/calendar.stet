@@ -1,5 +1,5 @@
 // One client's bookings, and who gets each. Nothing here uses the store or the clock.
-part clear_time, promises, proofs/allocation, proofs/carrying
+part clear_time, promises, proofs/allocation, proofs/carrying, proofs/clear_booking
 
 import ./audience { Audience }
 import ./inbox {
@@ -88,7 +88,18 @@ pub fn Calendar.booking(self, id: Str) -> read Booking {
 pub fn Calendar.book(edit self, id: Str, name: Str, team: Text?, mailing: Mailing) {
   require not @bookings.has(id)
   claim if succeeds { @is_shared_out() } else { identical(self, old self) }
+  claim if succeeds {
+    @has_added(old self, id) and @bookings.get(id)?.mailing == mailing
+  }
+
   claim if (old self).is_sound() { @is_sound() }
+  claim if succeeds
+      and (old self).is_sound()
+      and (old self).is_clear(mailing.list_id, mailing.send_at) {
+    @costs_nothing(old self, id)
+  } by {
+    @clear_booking_costs_nothing(old self, id)
+  }
 
   size = (@lists.get(mailing.list_id) else fail Refusal.no_such_list).size()
   if mailing.send_at <= @now { fail Refusal.in_the_past }

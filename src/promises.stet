@@ -117,6 +117,33 @@ pub spec fn Calendar.is_clear(self, list_id: Text, at: Moment) -> Bool {
   every person in audience.ids { has_room(@mail(@ids(), person), @limits, at) }
 }
 
+pub spec fn Calendar.is_listed(self, id: Text, person: Text) -> Bool {
+  @bookings.get(id) is some(booking)
+    and @lists.get(booking.mailing.list_id) is some(audience)
+    and any listed in audience.ids { listed == person }
+}
+
+// The new booking reaches its whole list, and each other one just the people that it did before.
+pub spec fn Calendar.costs_nothing(self, before: Calendar, new: Text) -> Bool {
+  every id: Text {
+    every person: Text {
+      @reaches(id, person)
+        == if id == new { @is_listed(id, person) } else { before.reaches(id, person) }
+    }
+  }
+}
+
+// All that differs from `before` is one new open booking, and who gets the other open ones.
+pub spec fn Calendar.has_added(self, before: Calendar, new: Text) -> Bool {
+  @limits == before.limits and identical(@lists, before.lists) and every id: Text {
+    match (before.bookings.get(id), @bookings.get(id)) {
+      (some(was), some(booking)) => id != new and is_kept(was, booking)
+      (none, some(booking)) => id == new and booking.status is :open
+      (was, none) => id != new and was is none
+    }
+  }
+}
+
 // All that differs from `before` is who gets the open bookings.
 pub spec fn Calendar.is_reshared(self, before: Calendar) -> Bool {
   @now == before.now
