@@ -3,7 +3,9 @@
 import error
 import server/http { SignedIn }
 import server/private_rows { Private, Reader }
-import ./calendar { Booking }
+import ./audience { Audience }
+import ./calendar { Booking, Calendar }
+import ./inbox { Limits }
 import ./state { admin_role, Client, MailingList, Seat, State }
 
 // Someone who has a seat at one client.
@@ -44,7 +46,12 @@ pub fn Viewer.list(self, state: State, id: Str) -> MailingList {
 }
 
 pub fn Viewer.lists(self, state: State) -> List<(Text, MailingList)> {
-  state.lists.all().under(@client_id()).map(row => (row.key().1, @open(row.value())))
+  claim every (id, list) in result { @saved_list(state, id) == list.audience }
+  claim every id: Text {
+    @saved_list(state, id) is none or any (key, _) in result { key == id }
+  }
+
+  state.lists.all().under(@client_id()).to_list().map(((key, row)) => (key.1, @open(row)))
 }
 
 pub fn Viewer.booking(self, state: State, id: Str) -> Booking {
@@ -52,7 +59,12 @@ pub fn Viewer.booking(self, state: State, id: Str) -> Booking {
 }
 
 pub fn Viewer.bookings(self, state: State) -> List<(Text, Booking)> {
-  state.bookings.all().under(@client_id()).map(row => (row.key().1, @open(row.value())))
+  claim every (id, booking) in result { @saved_booking(state, id) == booking }
+  claim every id: Text {
+    @saved_booking(state, id) is none or any (key, _) in result { key == id }
+  }
+
+  state.bookings.all().under(@client_id()).to_list().map(((key, row)) => (key.1, @open(row)))
 }
 
 // A manager is in no team.
@@ -74,4 +86,31 @@ pub fn Viewer.require_manager(self) {
   if @seat is not :manager {
     fail error.forbidden("Only the client's manager may do that.", code: "not_manager")
   }
+}
+
+// The terms of the claims about what's saved for the viewer's client.
+
+pub spec fn Viewer.saved_limits(self, state: State) -> Limits? {
+  state.clients.row(@reader.owner)?.read(@reader)?.limits
+}
+
+pub spec fn Viewer.saved_list(self, state: State, id: Text) -> Frozen<Audience>? {
+  state.lists.row((@reader.owner, id))?.read(@reader)?.audience
+}
+
+pub spec fn Viewer.saved_booking(self, state: State, id: Text) -> Booking? {
+  state.bookings.row((@reader.owner, id))?.read(@reader)
+}
+
+// The saved limits and bookings are that calendar's, and so are the lists that they use.
+pub spec fn Viewer.has_saved(self, state: State, calendar: Calendar) -> Bool {
+  @saved_limits(state) == calendar.limits
+    and (every id: Text { @saved_booking(state, id) == calendar.bookings.get(id) })
+    and every _, it in calendar.bookings {
+      @saved_list(state, it.mailing.list_id) == calendar.lists.get(it.mailing.list_id)
+    }
+}
+
+pub spec fn Viewer.is_sound(self, state: State) -> Bool {
+  any calendar: Calendar { @has_saved(state, calendar) and calendar.is_sound() }
 }

@@ -63,6 +63,8 @@ pub fn Calendar.new(
   take lists: Map<Text, Frozen<Audience>>,
   take bookings: Map<Text, Booking>,
 ) -> Calendar {
+  claim identical(result.lists, old lists)
+
   // A sound calendar is still sound at any other time.
   claim every saved: Calendar {
     if saved.is_made_of(limits, old lists, old bookings) and saved.is_sound() { result.is_sound() }

@@ -46,8 +46,23 @@ pub fn settled_now(caller: SignedIn<Text>, client: Str) -> Moment {
 }
 
 pub fn load(state: State, viewer: Viewer, now: Moment) -> Calendar {
-  lists = Map.of(viewer.lists(state), ((id, row)) => (id, row.audience))
-  Calendar(now, viewer.client(state).limits, lists, Map.of_pairs(viewer.bookings(state)))
+  claim if viewer.is_sound(state) { result.is_sound() }
+  claim every id: Text { result.lists.get(id) == viewer.saved_list(state, id) }
+
+  // A new client starts out sound.
+  claim if every id: Text { viewer.saved_booking(state, id) is none } {
+    viewer.has_saved(state, result) and result.is_sound()
+  }
+
+  lists = Map.of_pairs(viewer.lists(state).map(((id, row)) => (id, row.audience)))
+  prove every id: Text { lists.get(id) == viewer.saved_list(state, id) }
+  Calendar(now, viewer.client(state).limits, lists, saved_bookings(state, viewer))
+}
+
+fn saved_bookings(state: State, viewer: Viewer) -> Map<Text, Booking> {
+  claim every id: Text { result.get(id) == viewer.saved_booking(state, id) }
+
+  Map.of_pairs(viewer.bookings(state))
 }
 
 // What to save, and what that was worked out from.
@@ -55,38 +70,87 @@ data Plan {
   now: Moment,
   seat: Seat,
   client: Client,
-  changed: List<(Text, Booking)>,
-  removed: List<(Text, Booking)>,
+  changed: Map<Text, Booking>,
+  removed: Map<Text, Booking>,
   response: Response,
 }
 
 fn plan_change(state: State, viewer: Viewer, now: Moment, decide: Decide) -> Plan {
+  // Whichever route decides, saving its plan over sound rows would leave sound ones.
+  claim if succeeds and viewer.is_sound(state) { result.is_sound(state, viewer) }
+
   var calendar = load(state, viewer, now)
   response = decide(viewer, edit calendar)
-  stored = viewer.bookings(state)
-  before = Map.of_pairs(stored)
-  changed = calendar.bookings.filter_map((id, booking) => {
-    if before.get(id) == some(booking) { none } else { some((copy id, copy booking)) }
-  })
-
-  removed = stored.filter(((id, _)) => not calendar.bookings.has(id))
+  before = saved_bookings(state, viewer)
+  var changed = copy calendar.bookings, removed = copy before
+  changed.retain((id, booking) => before.get(id) != some(booking))
+  removed.retain((id, _) => not calendar.bookings.has(id))
   client = Client { ..viewer.client(state), limits: calendar.limits }
-  Plan { now, seat: viewer.seat, client, changed, removed, response }
+  plan = Plan { now, seat: viewer.seat, client, changed, removed, response }
+  prove plan.leads_to(state, viewer, calendar)
+  plan
 }
 
 // A plan is out of date if the client's data has changed, or a booking that it touches has come
 // due.
 fn Plan.still_holds(self, state: State, viewer: Viewer, now: Moment) -> Bool {
-  touched = @changed + @removed
-  came_due = touched.any(((_, booking)) => booking.status_at(now) != booking.status_at(@now))
+  came_due = @any_came_due(@changed, now) or @any_came_due(@removed, now)
   viewer.seat == @seat and viewer.client(state).revision == @client.revision and not came_due
 }
 
+fn Plan.any_came_due(self, bookings: Map<Text, Booking>, now: Moment) -> Bool {
+  bookings.any((_, booking) => booking.status_at(now) != booking.status_at(@now))
+}
+
 fn Plan.save(self, edit state: State, viewer: Viewer) {
+  claim every calendar: Calendar {
+    if @leads_to(old state, viewer, calendar) { viewer.has_saved(state, calendar) }
+  }
+
+  claim if @is_sound(old state, viewer) { viewer.is_sound(state) }
+
   owner = viewer.client_id()
   state.clients.put(owner, Private(owner, @client.revised()))
-  for (id, booking) in @changed { state.bookings.put(viewer.key(id), Private(owner, booking)) }
-  for (id, _) in @removed { state.bookings.remove(viewer.key(id)) }
+  for id, booking in @changed {
+    invariant every key: Text {
+      is_done = @changed.has(key) and not _rest.has(key)
+      viewer.saved_booking(state, key)
+        == if is_done { @changed.get(key) } else { viewer.saved_booking(old state, key) }
+    }
+
+    state.bookings.put(viewer.key(id), Private(owner, booking))
+  }
+
+  spec before = state
+  for id, _ in @removed {
+    invariant every key: Text {
+      is_done = @removed.has(key) and not _rest.has(key)
+      viewer.saved_booking(state, key)
+        == if is_done { none } else { viewer.saved_booking(before, key) }
+    }
+
+    state.bookings.remove(viewer.key(id))
+  }
+}
+
+// The plan's edits turn the saved rows into that calendar.
+spec fn Plan.leads_to(self, state: State, viewer: Viewer, calendar: Calendar) -> Bool {
+  @client.limits == calendar.limits
+    and (every id: Text {
+      calendar.bookings.get(id)
+        == if @removed.has(id) {
+          none
+        } else if @changed.has(id) {
+          @changed.get(id)
+        } else {
+          viewer.saved_booking(state, id)
+        }
+    })
+    and every id: Text { viewer.saved_list(state, id) == calendar.lists.get(id) }
+}
+
+spec fn Plan.is_sound(self, state: State, viewer: Viewer) -> Bool {
+  any calendar: Calendar { @leads_to(state, viewer, calendar) and calendar.is_sound() }
 }
 
 // Edits the calendar and returns the response. If it fails or returns a 4xx, nothing is saved.
