@@ -6,6 +6,7 @@ import server/store
 import ./audience { Audience }
 import ./calendar { Booking }
 import ./inbox { Limits }
+import ./spot_check { Booked }
 
 // The role of the agency's admin in server/members. Everyone else has 0.
 pub const admin_role = 1
@@ -55,6 +56,21 @@ pub fn State.seat_of(self, member: Str, role: Int, client: Str) -> Seat? {
 fn State.books_list(self, client: Str, list_id: Str) -> Bool {
   reader = private_rows.read_as(client)
   @bookings.all().under(client).values().any(row => row.read(reader)?.mailing.list_id == list_id)
+}
+
+// It's also false if a booking doesn't match its list, since nobody can tell who gets that.
+fn State.passes_spot_check(self, client: Str) -> Bool {
+  reader = private_rows.read_as(client)
+  Client { limits, revision, .. } = @clients.get(client)?.read(reader) else return true
+  var all = List<Booked>()
+  for row in @bookings.all().under(client).values() {
+    booking = row.read(reader) else return false
+    list = @lists.get((client, booking.mailing.list_id))?.read(reader) else return false
+    if booking.outcome.size() != list.audience.size() { return false }
+    all.push(Booked { booking, audience: list.audience })
+  }
+
+  spot_check.passes(all, limits, seed: revision)
 }
 
 // It's -1 for a client that doesn't exist.
@@ -166,5 +182,9 @@ pub State is saved_state.Stored {
       )
 
     tx.guard_rule("a change to a calendar raises its client's revision", is_revised)
+
+    // Each change to a calendar changes its client's row, by the rule above.
+    within_limits = clients.all_changes(before.clients, (id, _, _) => after.passes_spot_check(id))
+    tx.guard_rule("nobody in a sample of recipients is over the limits", within_limits)
   }
 }

@@ -8,7 +8,7 @@ import ./outcome { Outcome }
 // The client "tea" has the manager Mali and the planner Pim. No booking uses its list "spare".
 fn office() -> State {
   var state = State {}
-  state.clients.put("tea", Private("tea", Client { name: "Tea" }))
+  set_limits(edit state, 0, 4)
   state.seats.put(("tea", "mali"), :manager)
   state.seats.put(("tea", "pim"), :planner("red"))
   state.lists.put(("tea", "vip"), list_of(["a", "b"]))
@@ -166,4 +166,16 @@ test "a change to a calendar raises its client's revision" {
   })
 
   expect broken == "a change to a calendar raises its client's revision"
+}
+
+test "nobody in a sample of recipients is over the limits" {
+  rule = "nobody in a sample of recipients is over the limits"
+  expect refusal("mali", state => set_limits(edit state, 0, 3)) == ""
+  expect refusal("mali", state => set_limits(edit state, 0, 2)) == rule
+  expect refusal("mali", state => set_limits(edit state, 1, 3)) == rule
+  two_more = refusal("pim", state => {
+    for id in ["fourth", "fifth"] { put(edit state, id, booking_on("spare", :open)) }
+  })
+
+  expect two_more == rule
 }
