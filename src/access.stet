@@ -5,7 +5,6 @@ import server/http { SignedIn }
 import server/private_rows { Private, Reader }
 import ./audience { Audience }
 import ./calendar { Booking, Calendar }
-import ./inbox { Limits }
 import ./state { admin_role, Client, MailingList, Seat, State }
 
 // Someone who has a seat at one client.
@@ -90,8 +89,8 @@ pub fn Viewer.require_manager(self) {
 
 // The terms of the claims about what's saved for the viewer's client.
 
-pub spec fn Viewer.saved_limits(self, state: State) -> Limits? {
-  state.clients.row(@reader.owner)?.read(@reader)?.limits
+pub spec fn Viewer.saved_client(self, state: State) -> Client? {
+  state.clients.row(@reader.owner)?.read(@reader)
 }
 
 pub spec fn Viewer.saved_list(self, state: State, id: Text) -> Frozen<Audience>? {
@@ -104,7 +103,7 @@ pub spec fn Viewer.saved_booking(self, state: State, id: Text) -> Booking? {
 
 // The saved limits and bookings are that calendar's, and so are the lists that they use.
 pub spec fn Viewer.has_saved(self, state: State, calendar: Calendar) -> Bool {
-  @saved_limits(state) == calendar.limits
+  @saved_client(state)?.limits == calendar.limits
     and (every id: Text { @saved_booking(state, id) == calendar.bookings.get(id) })
     and every _, it in calendar.bookings {
       @saved_list(state, it.mailing.list_id) == calendar.lists.get(it.mailing.list_id)

@@ -102,7 +102,10 @@ fn Plan.any_came_due(self, bookings: Map<Text, Booking>, now: Moment) -> Bool {
   bookings.any((_, booking) => booking.status_at(now) != booking.status_at(@now))
 }
 
+// The rows are those that the plan was worked out from, since a change to any of them has to raise
+// the revision (State.rules). That step isn't proved.
 fn Plan.save(self, edit state: State, viewer: Viewer) {
+  proved require viewer.saved_client(state)?.revision == @client.revision
   claim every calendar: Calendar {
     if @leads_to(old state, viewer, calendar) { viewer.has_saved(state, calendar) }
   }
