@@ -2,7 +2,8 @@
 import server/access_test { Customer }
 import server/request_search
 import server/scenarios
-import ./scenes { add_planner, log_in, march, open_office, with_server }
+import server/two_worlds
+import ./scenes { Office, add_planner, log_in, march, open_office, sign_up, with_server }
 
 fn set_up_customer(name: Str) -> Customer {
   office = open_office(name)
@@ -30,6 +31,23 @@ test "each route keeps clients apart" with scenarios {
     :shared_input("PUT /clients/:client/people/:name", "name"),
   ]
   access_test.run(with_server, set_up_customer, exceptions)
+}
+
+// The two clients share their identifiers, so a limit that reached across them would show too. The
+// test tries each pair of the scene's words in each route, so the scene is kept small.
+test "another client can't tell that there's a booking" with scenarios {
+  set_time_limit(5m)
+  two_worlds.run(with_server, worlds => {
+    (root, ann) = (log_in("root"), sign_up("ann"))
+    [tea, silk] = [root, ann].map(member => {
+      path = "/clients/{root.post("/clients", `{"name":"a"}`).text_at("id")}"
+      Office { path, manager: member, red: member, blue: member }
+    }) else panic("there are two")
+
+    expect root.put("{silk.path}/people/ann", `{"role":"manager"}`).status() == 200
+    _ = worlds.secretly(owner: root, outsiders: [ann], () => tea.book(tea.upload("a"), march(10)))
+    expect silk.book(silk.upload("a"), march(10)).int_at("included") == 1
+  })
 }
 
 // This fails if a generated request breaks a rule in state.stet, causes a panic or gets a 500.
