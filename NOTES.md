@@ -31,7 +31,9 @@
 - A booking that loses nobody itself is accepted even if it takes recipients from lower priorities.
 - The clear time is the earliest one from the time asked for, and may be at night. An offer reserves
   nothing.
-- If both limits leave someone out, the reason is the gap.
+- If both limits leave someone out, the reason is the gap. That's judged at each booking, cancellation
+  and change of limits, against the mailings that come first then. If a lower priority that's too close
+  freezes or goes afterward, a weekly reason stays, and is still true, until the next of those changes.
 - A booking counts as sent from its sending time on, and can't be canceled after that. A frozen one can
   be canceled before then, so its team must also stop the mailing. Nothing can be unfrozen.
 - That a booking is sent is saved with the client's next calendar change. Until then, setting the

@@ -123,3 +123,14 @@ test "limits that a frozen list would break are refused until it has gone" {
   calendar.go_to(day(16))
   calendar.set_limits(strict)
 }
+
+test "a reason stands until the recipients are next shared out" {
+  var calendar = calendar_of(2, 2, ["a"])
+  for on_day in [4, 6] { calendar.add("high {on_day}", "a", on_day, 5) }
+  calendar.add("middle", "a", 10, 3)
+  calendar.add("low", "a", 11, 1)
+  calendar.freeze("low")
+  expect calendar.booking("middle").outcome.verdict(0) == :full_week(day(4))
+  calendar.add("unrelated", "a", 100)
+  expect calendar.booking("middle").outcome.verdict(0) == :too_close(day(11))
+}
