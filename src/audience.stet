@@ -24,13 +24,7 @@ pub fn Audience.of(take ids: List<Identifier>) -> Audience {
 
 pub fn Audience.size(self) -> Size { @ids.size }
 
-pub proof fn Audience.has_nobody_twice(self) {
-  claim @ids.all_distinct(id => id)
-
-  prove every j in 0..@ids.size {
-    every i in 0..j { @ids[i] < @ids[j] }
-  }
-}
+pub proof fn Audience.has_nobody_twice(self) { claim @ids.all_distinct(id => id) }
 
 expect Audience.of(["b", "a", "b", "B"]).ids == ["B", "a", "b"]
 expect ["", "ann@example.com", "a b", "ก"].all(id => Identifier.of(id) is none)

@@ -66,7 +66,6 @@ proof fn Calendar.inboxes_tell_if_clear(
   claim all_have_room(found, @limits, at) == @is_clear(list_id, at)
 
   audience = @lists.get(list_id) else return
-  @has_each_id_once()
   prove every position, person in audience.ids {
     has_room(found[position].times, @limits, at) == has_room(@mail(@ids(), person), @limits, at)
   } by {

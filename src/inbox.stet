@@ -203,18 +203,11 @@ pub proof fn order_is_ignored(a: [Moment], b: [Moment], limits: Limits, at: Mome
   claim every verdict: Reason? {
     is_right_verdict(verdict, a, limits, at) == is_right_verdict(verdict, b, limits, at)
   }
-
-  permutation_has_same_items(a, b)
-  prove every start: Moment { count_in_week(a, start) == count_in_week(b, start) }
 }
 
 pub proof fn either_may_come_first(times: [Moment], limits: Limits, a: Moment, b: Moment) {
   require has_room(times, limits, a), has_room(times + [a], limits, b)
   claim has_room(times + [b], limits, a)
-
-  prove every start: Moment {
-    count_in_week(times + [a], start) == count_in_week(times, start) + Int(is_in_week(a, start))
-  }
 }
 
 // If a week holds `limit` of the times, some `limit` neighbors are in it, around any place in it.

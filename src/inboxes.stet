@@ -9,8 +9,6 @@ pub fn record(edit inboxes: List<Inbox>, on_list: [u32], outcome: Outcome, at: M
   claim have_gained(inboxes, old inboxes, on_list, outcome, at)
 
   for position, person in on_list {
-    invariant have_gained(inboxes, old inboxes, on_list[..position], outcome, at)
-
     if person < inboxes.size and outcome.includes(position) { inboxes[person].record(at) }
   }
 }
@@ -32,9 +30,6 @@ pub fn admit_all(
 
   for position, person in on_list {
     invariant have_gained(inboxes, old inboxes, on_list[..position], outcome, at)
-    invariant every i in 0..position {
-      if is_included(outcome, i) { has_room((old inboxes)[on_list[i]].times, limits, at) }
-    }
 
     if outcome.includes(position) and inboxes[person].admit(limits, at) is not none { return false }
   }
@@ -63,10 +58,6 @@ pub fn admit_each(
     invariant every n in 0..inboxes.size {
       is_added = any i in 0..position { on_list[i] == n and verdicts[i] is none }
       has_gained(inboxes[n].times, (old inboxes)[n].times, is_added, at)
-    }
-
-    invariant every i in 0..position {
-      is_right_verdict(verdicts[i], (old inboxes)[on_list[i]].times, limits, at)
     }
 
     verdicts.push(inboxes[person].admit(limits, at))

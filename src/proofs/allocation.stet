@@ -117,7 +117,6 @@ proof fn less_mail(a: Calendar, few: [Text], b: Calendar, many: [Text], person: 
     }
   } by {
     a.mail_is_counted(few, person, start)
-    b.mail_is_counted(many, person, start)
     count_of_part(
       few,
       many,
@@ -149,13 +148,10 @@ proof fn Calendar.fills_one_more(
 
   claim @has_filled(all, people, earlier + [id])
 
-  on_list = people.on(booking.mailing.list_id)
   prove every n in 0..all.size {
     is_permutation(all[n].times, @mail(earlier + [id], people.ids[n]))
   } by {
     @mail_with_one_more(earlier, id, people.ids[n])
-    prove @reaches(id, people.ids[n])
-      == any i in 0..on_list.size { on_list[i] == n and is_included(booking.outcome, i) }
   }
 }
 
@@ -166,7 +162,6 @@ proof fn Calendar.keeps_earlier_turns(self, before: Calendar, earlier: [Text], i
   claim every person: Text { @mail(earlier, person) == before.mail(earlier, person) }
 
   prove every i in 0..earlier.size { @is_decided(earlier[..i], earlier[i]) } by {
-    prove before.is_decided(earlier[..i], earlier[i])
     prove every person: Text {
       @mail(earlier[..i], person) == before.mail(earlier[..i], person)
     } by {
@@ -183,8 +178,6 @@ proof fn Calendar.had_room(self, ranking: [Text], i: Int, person: Text) {
   require @are_decided(ranking), 0 <= i < ranking.size
   require @is_unsent(ranking[i]), @reaches(ranking[i], person)
   claim has_room(@mail(ranking[..i], person), @limits, @time_of(ranking[i]))
-
-  prove @is_decided(ranking[..i], ranking[i])
 }
 
 // The last of a week's mailings to have its turn is unsent if any is, and so it had room.

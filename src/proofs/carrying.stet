@@ -7,9 +7,6 @@ pub proof fn Calendar.stays_sound(self, before: Calendar) {
 
   @has_each_id_once()
   before.has_each_id_once()
-  prove every id, _ in @bookings {
-    every person: Text { @reaches(id, person) == before.reaches(id, person) }
-  }
 
   prove every id, booking in @bookings {
     every person: Text {

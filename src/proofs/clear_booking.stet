@@ -108,6 +108,5 @@ proof fn Calendar.clear_booking_costs_nothing(self, before: Calendar, new: Text)
   } by {
     @reaches_if_room(new, person)
     less_mail(self, @rivals(new), before, before.ids(), person, @time_of(new))
-    prove has_room(before.mail(before.ids(), person), @limits, @time_of(new))
   }
 }
