@@ -65,6 +65,11 @@ pub fn Calendar.new(
 ) -> Calendar {
   claim identical(result.lists, old lists)
 
+  // The limits only bind unsent bookings, so none may be marked as sent before its time.
+  claim every id, was in old bookings {
+    result.bookings.get(id)?.status == if was.mailing.send_at <= now { :sent } else { was.status }
+  }
+
   // A sound calendar is still sound at any other time.
   claim every saved: Calendar {
     if saved.is_made_of(limits, old lists, old bookings) and saved.is_sound() { result.is_sound() }
@@ -92,6 +97,11 @@ pub fn Calendar.book(edit self, id: Str, name: Str, team: Text?, mailing: Mailin
   claim if succeeds { @is_shared_out() } else { identical(self, old self) }
   claim if succeeds {
     @has_added(old self, id) and @bookings.get(id)?.mailing == mailing
+  }
+
+  // At equal priority, it comes after every booking that was made earlier.
+  claim if succeeds and @bookings.get(id) is some(new) {
+    every _, earlier in (old self).bookings { earlier.number < new.number }
   }
 
   claim if (old self).is_sound() { @is_sound() }
@@ -220,6 +230,8 @@ fn Calendar.give_turn(
 
   proof @keeps_earlier_turns(old self, earlier, id)
   proof @fills_one_more(all, old all, people, earlier, id, @booking(id))
+
+  // Each inbox had the same times as its person's earlier mail, so it gave the same verdicts.
   prove every n in 0..all.size {
     has_room((old all)[n].times, @limits, at)
         == has_room(@mail(earlier, people.ids[n]), @limits, at)

@@ -2,6 +2,7 @@
 // and don't use the code's numbering or ranking.
 part of calendar
 
+// Every change to a calendar keeps this true.
 pub spec fn Calendar.is_sound(self) -> Bool { @keeps_limits() and @is_fair() and @has_no_ties() }
 
 // What holds once the recipients have been shared out, whatever they were before.
