@@ -1,5 +1,5 @@
 import tasks
-import server/scenarios { day, move_clock, set_disk_fault, wait }
+import server/scenarios { day, move_clock, power_loss, set_disk_fault, start, wait }
 import ./scenes { march, open_office, with_server }
 
 test "a booking is answered in Bangkok's time" with scenarios {
@@ -129,6 +129,24 @@ test "a list freezes at its sending time, and stays so if the clock is set back"
     move_clock(-day)
     expect office.book(list, march(2), 5).int_at("included") == 0
     expect office.red.get(path).int_at("included") == 1
+  })
+}
+
+test "a list that was handed out as final stays so if the clock is set back" with scenarios {
+  with_server(() => {
+    office = open_office("tea")
+    list = office.upload("a")
+    path = office.path_of(office.book(list, march(2), 1))
+    move_clock(day)
+    sent = office.red.get("{path}/recipients")
+    expect sent.json_at("is_final") == "true" and sent.json_at("included") == `["a"]`
+
+    power_loss()
+    start([])
+    move_clock(-day)
+    expect office.book(list, march(2), 5).int_at("included") == 0
+    expect office.red.get("{path}/recipients").body == sent.body
+    expect office.red.delete(path).text_at("error") == "sent"
   })
 }
 
