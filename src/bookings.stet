@@ -6,10 +6,10 @@ import time { Timestamp }
 import uuid
 import server/http { Created, Reply, Request, Response, SignedIn }
 import server/verbs { Verbs }
-import ./access
+import ./access { Viewer }
 import ./calendar { Mailing, Priority, Refusal }
 import ./changes
-import ./state { database, Name }
+import ./state { database, Name, State }
 import ./views { BookingView, OfferView, SplitView }
 
 pub fn add_routes(edit router: http.Router<Text>) {
@@ -53,14 +53,24 @@ data RecipientsView is Json { is_final: Bool, split: format.Flat<SplitView> }
 fn recipients(caller: SignedIn<Text>, request: Request, client: Str, id: Str) -> RecipientsView {
   now = changes.settled_now(caller, client)
   database.read(request, state => {
-    viewer = access.viewer_for(state, caller, client)
-    booking = viewer.booking(state, id)
-    split = booking.outcome.split(viewer.list(state, booking.mailing.list_id).audience)
-    RecipientsView {
-      is_final: booking.status_at(now) is not :open,
-      split: format.Flat(views.of_split(split)),
-    }
+    recipients_of(state, access.viewer_for(state, caller, client), id, now)
   })
+}
+
+fn recipients_of(state: State, viewer: Viewer, id: Text, now: Moment) -> RecipientsView {
+  // A list is called final just if it's saved as frozen or sent, which no later change may undo
+  // (State.rules).
+  claim if succeeds {
+    viewer.saved_booking(state, id) is some(saved)
+      and result.is_final == (saved.status is not :open)
+  }
+
+  booking = viewer.booking(state, id)
+  split = booking.outcome.split(viewer.list(state, booking.mailing.list_id).audience)
+  RecipientsView {
+    is_final: booking.status_at(now) is not :open,
+    split: format.Flat(views.of_split(split)),
+  }
 }
 
 const usual_priority = 3
