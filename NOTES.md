@@ -17,7 +17,7 @@
    before or after the new one.
 2. Nobody gets two mailings closer together than the minimum gap.
 3. A mailing never loses a recipient to a lower priority one, unless that one is frozen.
-4. A frozen list never changes.
+4. A frozen list never changes, nor does any that was handed out as final, whatever the clock does.
 5. Everyone on a booking's list is either included or omitted with a true reason, exactly once.
 6. A time that's offered as clear costs no mailing any recipient.
 7. Only a client's own people see or change its data, and only its managers set its limits.
@@ -36,8 +36,9 @@
   freezes or goes afterward, a weekly reason stays, and is still true, until the next of those changes.
 - A booking counts as sent from its sending time on, and can't be canceled after that. A frozen one can
   be canceled before then, so its team must also stop the mailing. Nothing can be unfrozen.
-- That a booking is sent is saved with the client's next calendar change. Until then, setting the
-  machine's clock back reopens it, unless it was frozen.
+- That a booking is sent is saved with the client's next calendar change, or when an open booking's
+  recipients are fetched after its time. Setting the machine's clock back undoes only what isn't saved.
+  If the server can't save, that fetch fails, so freeze ahead of time what mustn't be late.
 - To move a booking or change its priority, cancel it and book again. To change a list, upload a new one.
 - A sending time has to be in the future, and before the year 9999.
 - An identifier is 1 to 128 printable ASCII characters, with no space or @. Case matters, so teams have

@@ -20,7 +20,9 @@ pub fn add_routes(edit router: http.Router<Text>) {
     group.write("POST /clients/:client/bookings", book)
     group.write("POST /clients/:client/bookings/:id/freeze", freeze)
     group.write("DELETE /clients/:client/bookings/:id", delete)
-    group.read("GET /clients/:client/bookings/:id/recipients", recipients)
+
+    // It writes if the booking has come due, to save that.
+    group.write("GET /clients/:client/bookings/:id/recipients", recipients)
   })
 }
 
@@ -51,13 +53,13 @@ fn show(caller: SignedIn<Text>, request: Request, client: Str, id: Str) -> Booki
 data RecipientsView is Json { is_final: Bool, split: format.Flat<SplitView> }
 
 fn recipients(caller: SignedIn<Text>, request: Request, client: Str, id: Str) -> RecipientsView {
-  now = changes.settled_now(caller, client)
+  changes.freeze_if_due(caller, client, id)
   database.read(request, state => {
-    recipients_of(state, access.viewer_for(state, caller, client), id, now)
+    recipients_of(state, access.viewer_for(state, caller, client), id)
   })
 }
 
-fn recipients_of(state: State, viewer: Viewer, id: Text, now: Moment) -> RecipientsView {
+fn recipients_of(state: State, viewer: Viewer, id: Text) -> RecipientsView {
   // A list is called final just if it's saved as frozen or sent, which no later change may undo
   // (State.rules).
   claim if succeeds {
@@ -68,7 +70,7 @@ fn recipients_of(state: State, viewer: Viewer, id: Text, now: Moment) -> Recipie
   booking = viewer.booking(state, id)
   split = booking.outcome.split(viewer.list(state, booking.mailing.list_id).audience)
   RecipientsView {
-    is_final: booking.status_at(now) is not :open,
+    is_final: booking.status is not :open,
     split: format.Flat(views.of_split(split)),
   }
 }

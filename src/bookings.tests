@@ -150,6 +150,24 @@ test "a list that was handed out as final stays so if the clock is set back" wit
   })
 }
 
+test "while nothing can be saved, only a list that's already frozen is handed out" with scenarios {
+  with_server(() => {
+    office = open_office("tea")
+    open = office.path_of(office.book(office.upload("a"), march(2)))
+    frozen = office.path_of(office.book(office.upload("b"), march(2)))
+    expect office.red.post("{frozen}/freeze", "").status() == 200
+    move_clock(day)
+
+    set_disk_fault(:full)
+    expect office.red.get("{open}/recipients").status() == 507
+    expect office.red.get("{frozen}/recipients").json_at("is_final") == "true"
+
+    set_disk_fault(:ok)
+    wait(5s)
+    expect office.red.get("{open}/recipients").json_at("is_final") == "true"
+  })
+}
+
 test "a sent booking and its list can be deleted after 31 days" with scenarios {
   with_server(() => {
     office = open_office("tea")

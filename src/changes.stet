@@ -39,12 +39,6 @@ pub fn in_turn<R: Any>(caller: SignedIn<Text>, client: Str, f: fn() -> R fails e
 // In whole milliseconds, like `tx.now`, so that a later change never has an earlier time.
 fn clock_now() -> Moment { Clock.now().round_down(1ms) }
 
-// The time, once no change is on its way to the disk. A booking that's due by then is final in any
-// later read, whereas a change that began just before it came due could otherwise still land.
-pub fn settled_now(caller: SignedIn<Text>, client: Str) -> Moment {
-  in_turn(caller, client, clock_now)
-}
-
 pub fn load(state: State, viewer: Viewer, now: Moment) -> Calendar {
   claim if viewer.is_sound(state) { result.is_sound() }
   claim every id: Text { result.lists.get(id) == viewer.saved_list(state, id) }
@@ -192,5 +186,23 @@ fn attempt(caller: SignedIn<Text>, request: Request, client: Str, decide: Decide
 
     if plan.response.status < 400 { plan.save(edit state, viewer) }
     plan.response
+  })
+}
+
+// Saves an open booking as sent if its time has come. Going by the clock alone, it would reopen if
+// the clock were set back.
+pub fn freeze_if_due(caller: SignedIn<Text>, client: Str, id: Str) {
+  in_turn(caller, client, () => {
+    saved = database.state()
+    booking = access.viewer_for(saved, caller, client).booking(saved, id)
+    if booking.status is not :open or booking.status_at(clock_now()) is :open { return }
+
+    database.change(caller, (state, tx) => {
+      tx.allow_when_full()
+      viewer = access.viewer_for(state, caller, client)
+
+      // Loading a calendar marks what's due, and shares out nothing, so this plan is quick.
+      plan_change(state, viewer, tx.now, (_, _) => http.empty(204)).save(edit state, viewer)
+    })
   })
 }
