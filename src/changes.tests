@@ -1,6 +1,6 @@
 // Races, repeats and crashes.
 import json
-import server/scenarios { Reply, day, move_clock, power_loss, start, wait }
+import server/scenarios { Reply, day, move_clock, power_loss, set_disk_fault, start, wait }
 import ./scenes { Office, booking_body, march, open_office, with_server }
 
 test "when several teams book the same slot at once, one gets it" with scenarios {
@@ -110,5 +110,32 @@ test "whatever fails, an acknowledged booking is kept, and nobody gets two maili
     start([])
     expect office.red.get("{office.path}/bookings").int_at("bookings.size") == 2
     expect paths.map(path => office.red.get(path).int_at("included")) == [0, 1]
+  })
+}
+
+test "a list that needs no saving is fetched without waiting for other changes" with scenarios {
+  with_server(() => {
+    office = open_office("tea")
+    list = office.upload("a")
+    [sent, frozen, open] = [2, 10, 20].map(date => office.path_of(office.book(list, march(date))))
+      else panic("there are three")
+
+    move_clock(day)
+    expect office.red.post("{frozen}/freeze", "").status() == 200
+
+    set_disk_fault(:slow(1s))
+    (booked_at, fetched_at) = tasks.all(
+      () => tasks.map_index(8, _ => {
+        expect office.book(list, march(30)).status() == 201
+        Clock.monotonic()
+      }),
+      () => {
+        wait(500ms)
+        expect office.blue.get("{each(sent, frozen, open)}/recipients").status() == 200
+        Clock.monotonic()
+      },
+    )
+
+    expect booked_at.any(at => at > fetched_at)
   })
 }

@@ -1,8 +1,10 @@
 // Tries the built server on the longest list of the longest identifiers, and kills it halfway.
+// It also sends a burst of offers, which take no time in a simulation.
 // slow/full_quota.py fills a whole client's quotas.
 import exec
 import json { Json }
 import settings
+import tasks
 import web
 
 data Login is Json { name: Text, password: Text }
@@ -16,6 +18,7 @@ data Offer is Json { clear_time: Text, recipients: Recipients }
 const admin = Login { name: "root", password: "a long password" }
 const list_size = 250_000
 const overlap = 200_000
+const offer_count = 20
 
 // Starts the server, and waits until it says that it's ready.
 fn start() -> exec.Child {
@@ -63,6 +66,28 @@ fn check_reduced(recipients: Recipients) {
   }
 }
 
+// Each offer shares out the whole calendar, so these keep the client busy for seconds.
+fn check_offers_hold_nobody_up(api: web.Client, client: Str) {
+  list = upload(api, client, ["one"])
+  id = book(api, client, list).id
+  (offered_at, answered_at) = tasks.all(
+    () => tasks.map_index(offer_count, max_tasks: offer_count, _ => {
+      _ = api.post_json<Offer>("/clients/{client}/offers", mailing(list).finish())
+      Clock.monotonic()
+    }),
+    () => {
+      _ = tasks.sleep(200ms)  // so that the offers are first in line
+      _ = api.post_json<Booked>("/clients/{client}/bookings/{id}/freeze", "\{}")
+      _ = api.get_json<Recipients>("/clients/{client}/bookings/{id}/recipients")
+      Clock.monotonic()
+    },
+  )
+
+  if offered_at.count(at => at < answered_at) > offer_count * 3 / 4 {
+    panic("a freeze and its final list waited for the offers")
+  }
+}
+
 fn main() {
   url = settings.url("URL") else panic("URL isn't set")
   var api = web.Client { site: web.site(url), timeout: 120s }, server = start()
@@ -91,6 +116,7 @@ fn main() {
   })
 
   check_reduced(json.decode<Recipients>(reply.body))
+  check_offers_hold_nobody_up(api, client)
 
   if exec.stop(server, :term, 10s) is not :exited(0) { panic("the server didn't stop cleanly") }
 }
