@@ -22,6 +22,9 @@ import ./state { admin_role, database }
 // who has a seat there. The store's rules read them too, but return nothing.
 claim never uses private_rows.read_as except [access.viewer_for, state.State.rules]
 
+// Every change to a client's calendar waits for its turn, so nothing else may take one.
+claim never uses changes.in_turn except [changes.change, changes.freeze_if_due]
+
 fn add_routes(edit router: http.Router<Text>) {
   accounts.add_routes(edit router)
   clients.add_routes(edit router)
