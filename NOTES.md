@@ -39,6 +39,8 @@
 - That a booking is sent is saved with the client's next calendar change, or when an open booking's
   recipients are fetched after its time. Setting the machine's clock back undoes only what isn't saved.
   If the server can't save, that fetch fails, so freeze ahead of time what mustn't be late.
+- A client's changes run one at a time, in order, and so do its offers, in a line of their own. Each may
+  take two minutes, with its wait. Fetching recipients waits, with the changes, only if it has to save.
 - To move a booking or change its priority, cancel it and book again. To change a list, upload a new one.
 - A sending time has to be in the future, and before the year 9999.
 - An identifier is 1 to 128 printable ASCII characters, with no space or @. Case matters, so teams have

@@ -96,8 +96,7 @@ fn make_offer(
     priority: inquiry.priority,
   }
 
-  // It takes a turn only so that a client can't have many of these in memory at once.
-  changes.in_turn(caller, client, () => {
+  changes.after_other_offers(caller, client, () => {
     now = Clock.now()
     database.read(request, state => {
       viewer = access.viewer_for(state, caller, client)

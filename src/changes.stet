@@ -2,7 +2,7 @@
 //
 // Sharing out the recipients of long lists takes too long to do inside a change to the store, which
 // every other writer waits for. So it's done on a snapshot, and then only saved if the snapshot
-// still holds. A client's requests take turns, so it nearly always does.
+// still holds. A client's changes take turns, so it nearly always does.
 import error
 import semaphore { Semaphore }
 import tasks
@@ -15,25 +15,51 @@ import ./state { Client, database, Seat, State }
 // For the routes that work out a calendar. These fit one that's at all of its quotas.
 pub const limits_for_work = http.Options { cpu: 60s, time_limit: 120s, memory: 2 << 30 }
 
-pub type Queues { by_client: Map<Text, Semaphore> = Map() }
+// Each client has these two lines, and each line runs one request at a time.
+pub type Line = changes | offers
+
+pub type Queues { by_line: Map<(Text, Line), Semaphore> = Map() }
 pub locked port Turns = Queues { handle }
 
 pub fn Queues.new() -> Queues { Queues {} }
 
-fn Queues.handle(edit self, client: Str, request: semaphore.Request) -> semaphore.Response {
-  @by_client.get_or_insert_by(client, () => Semaphore(1)).handle(request)
+fn Queues.handle(
+  edit self,
+  client: Str,
+  line: Line,
+  request: semaphore.Request,
+) -> semaphore.Response {
+  @by_line.get_or_insert_by((client, line), () => Semaphore(1)).handle(request)
 }
 
-// Calls `f` while no other request is working on this client's calendar.
-pub fn in_turn<R: Any>(caller: SignedIn<Text>, client: Str, f: fn() -> R fails error.Error) -> R {
+fn in_line<R: Any>(
+  caller: SignedIn<Text>,
+  client: Str,
+  line: Line,
+  f: fn() -> R fails error.Error,
+) -> R {
   _ = access.viewer_for(database.state(), caller, client)  // A stranger can't join the queue.
   semaphore.with_permit_from(
-    request => Turns.handle(client, request),
+    request => Turns.handle(client, line, request),
     forever,
     f,
   ) catch tasks.CancelReason(_) {
     fail error.unavailable("the calendar stayed busy")
   }
+}
+
+// Calls `f` while no other request is changing this client's calendar.
+fn in_turn<R: Any>(caller: SignedIn<Text>, client: Str, f: fn() -> R fails error.Error) -> R {
+  in_line(caller, client, :changes, f)
+}
+
+// Offers save nothing, and wait only so that a client can't have many in memory at once.
+pub fn after_other_offers<R: Any>(
+  caller: SignedIn<Text>,
+  client: Str,
+  f: fn() -> R fails error.Error,
+) -> R {
+  in_line(caller, client, :offers, f)
 }
 
 // In whole milliseconds, like `tx.now`, so that a later change never has an earlier time.
@@ -192,11 +218,11 @@ fn attempt(caller: SignedIn<Text>, request: Request, client: Str, decide: Decide
 // Saves an open booking as sent if its time has come. Going by the clock alone, it would reopen if
 // the clock were set back.
 pub fn freeze_if_due(caller: SignedIn<Text>, client: Str, id: Str) {
-  in_turn(caller, client, () => {
-    saved = database.state()
-    booking = access.viewer_for(saved, caller, client).booking(saved, id)
-    if booking.status is not :open or booking.status_at(clock_now()) is :open { return }
+  saved = database.state()
+  booking = access.viewer_for(saved, caller, client).booking(saved, id)
+  if booking.status is not :open or booking.status_at(clock_now()) is :open { return }
 
+  in_turn(caller, client, () => {
     database.change(caller, (state, tx) => {
       tx.allow_when_full()
       viewer = access.viewer_for(state, caller, client)
