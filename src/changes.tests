@@ -139,3 +139,22 @@ test "a list that needs no saving is fetched without waiting for other changes" 
     expect booked_at.any(at => at > fetched_at)
   })
 }
+
+test "a booking isn't refused because old lists are being deleted" with scenarios {
+  with_server(() => {
+    office = open_office("tea")
+    list = office.upload("a")
+    old_lists = List.filled_by(24, _ => office.upload("b"))
+    (deleted, booked) = simulate(
+      only: [],
+      () => tasks.all(
+        () => tasks.map(old_lists, max_tasks: 4, id => {
+          office.red.delete("{office.path}/lists/{id}").status()
+        }),
+        () => List.filled_by(3, _ => office.book(list, march(10)).status()),
+      ),
+    )
+
+    expect deleted.all(status => status == 204) and booked == [201, 201, 201]
+  })
+}
