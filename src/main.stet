@@ -25,6 +25,9 @@ claim never uses private_rows.read_as except [access.viewer_for, state.State.rul
 // Every change to a client's calendar waits for its turn, so nothing else may take one.
 claim never uses changes.in_turn except [changes.change, changes.freeze_if_due]
 
+// Raising a client's revision spoils any plan that's under way, so it's done only in a turn.
+claim never uses state.Client.revised except [changes.change, changes.freeze_if_due]
+
 fn add_routes(edit router: http.Router<Text>) {
   accounts.add_routes(edit router)
   clients.add_routes(edit router)
