@@ -12,7 +12,8 @@ import ./access { Viewer }
 import ./calendar { Booking, Calendar }
 import ./state { Client, database, Seat, State }
 
-// For the routes that work out a calendar. These fit one that's at all of its quotas.
+// For the routes that work out a calendar, or wait for one that does. These fit one that's at all
+// of its quotas.
 pub const limits_for_work = http.Options { cpu: 60s, time_limit: 120s, memory: 2 << 30 }
 
 // Each client has these two lines, and each line runs one request at a time.
@@ -231,4 +232,19 @@ pub fn freeze_if_due(caller: SignedIn<Text>, client: Str, id: Str) {
       plan_change(state, viewer, tx.now, (_, _) => http.empty(204)).save(edit state, viewer)
     })
   })
+}
+
+// A booking of the list could be planned and not yet saved, so deleting it takes a turn too.
+pub fn remove_list(caller: SignedIn<Text>, request: Request, client: Str, id: Str) -> Response {
+  in_turn(caller, client, () => database.write(request, caller, (state, _) => {
+    viewer = access.viewer_for(state, caller, client)
+    viewer.require_team(viewer.list(state, id).team)
+    if viewer.bookings(state).any(((_, booking)) => booking.mailing.list_id == id) {
+      fail error.conflict("A booking uses this list.", code: "list_in_use")
+    }
+
+    state.lists.remove(viewer.key(id))
+    state.clients.put(client, Private(client, viewer.client(state).revised()))
+    http.empty(204)
+  }))
 }

@@ -6,6 +6,7 @@ import server/private_rows { Private }
 import server/verbs { Verbs }
 import ./access { Viewer }
 import ./audience { Audience, Identifier }
+import ./changes
 import ./state { database, MailingList, Name, State }
 
 const max_list_size = 250_000
@@ -16,7 +17,10 @@ const max_identifiers = 5_000_000
 
 pub fn add_routes(edit router: http.Router<Text>) {
   router.read("GET /clients/:client/lists", list)
-  router.write("DELETE /clients/:client/lists/:id", delete)
+  router.with(
+    changes.limits_for_work,
+    group => group.write("DELETE /clients/:client/lists/:id", changes.remove_list),
+  )
 
   // These fit the longest list of the longest identifiers.
   large = http.Options { max_body: 40 << 20, memory: 512 << 20, cpu: 5s }
@@ -65,22 +69,6 @@ fn upload(caller: SignedIn<Text>, request: Request, client: Str, body: Later<New
     row = MailingList { name, team: viewer.team(), audience }
     state.lists.insert(viewer.key(id), Private(client, row))
     Created(Uploaded { id, name, size, duplicates: sent - size }).respond()
-  })
-}
-
-fn delete(caller: SignedIn<Text>, request: Request, client: Str, id: Str) -> Response {
-  database.write(request, caller, (state, _) => {
-    viewer = access.viewer_for(state, caller, client)
-    viewer.require_team(viewer.list(state, id).team)
-    if viewer.bookings(state).any(((_, booking)) => booking.mailing.list_id == id) {
-      fail error.conflict("A booking uses this list.", code: "list_in_use")
-    }
-
-    state.lists.remove(viewer.key(id))
-
-    // A booking of this list may have been planned, and not yet saved.
-    state.clients.put(client, Private(client, viewer.client(state).revised()))
-    http.empty(204)
   })
 }
 
