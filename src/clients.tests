@@ -73,3 +73,10 @@ test "limits that a frozen list would break are refused, and nothing changes" wi
     expect office.red.get(office.path).int_at("limits.weekly_limit") == 3
   })
 }
+
+test "an email address is refused as a name, since it could never be given a seat" with scenarios {
+  with_server(() => {
+    reply = anonymous().post("/join", `{"name":"pim@agency.co.th","password":"a long password"}`)
+    expect reply.status() == 400 and reply.text_at("field") == "name"
+  })
+}
