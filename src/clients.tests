@@ -1,4 +1,4 @@
-import server/scenarios { anonymous }
+import server/scenarios { anonymous, as_user }
 import ./scenes { log_in, march, open_office, sign_up, with_server }
 
 test "only the admin adds a client" with scenarios {
@@ -78,5 +78,29 @@ test "an email address is refused as a name, since it could never be given a sea
   with_server(() => {
     reply = anonymous().post("/join", `{"name":"pim@agency.co.th","password":"a long password"}`)
     expect reply.status() == 400 and reply.text_at("field") == "name"
+  })
+}
+
+const name_parts: List<Text> = [
+  "", "Pim", "พิม", "ß", "@", "＠", "@agency.co.th", ".", "/", "\\", " ", "%2F", "+", "?", "#", ";",
+]
+
+test "whoever can join can be given a seat, and lose it" with scenarios {
+  set_time_limit(120s)
+  first = each(name_parts)
+  with_server(() => {
+    root = log_in("root")
+    client = "/clients/{root.post("/clients", `{"name":"Tea"}`).text_at("id")}"
+    for name in name_parts.map(second => first + second) {
+      login = json.object().put("name", name).put("password", "a long password").finish()
+      joined = anonymous().post("/join", login)
+      if joined.status() == 400 { continue }
+
+      member = as_user(name).with_login(joined)
+      seat = "{client}/people/{joined.text_at("name").percent_encode()}"
+      expect root.put(seat, `{"role":"manager"}`).status() == 200
+      expect member.get(client).status() == 200
+      expect root.delete(seat).status() == 204 and member.get(client).status() == 404
+    }
   })
 }
