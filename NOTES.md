@@ -48,4 +48,5 @@
   list is refused, and recipients come back sorted.
 - Teams at a client see each other's lists and bookings. What a manager makes belongs to no team.
 - Anyone who can reach the service can make an account under a free name, so a manager should confirm a
-  colleague's name before giving it a seat.
+  colleague's name before giving it a seat. A name can't have an @ after its first character, since
+  the service can't confirm an email address.
