@@ -16,6 +16,16 @@ pub fn viewer_for(state: State, caller: SignedIn<Text>, client: Str) -> Viewer {
     caller.role >= admin_role or state.seats.row((result.reader.owner, caller.id)) is not none
   }
 
+  // It's for that client, and has the caller's own seat there.
+  claim if succeeds {
+    result.reader.owner == client
+      and if caller.role >= admin_role {
+        result.seat is :manager
+      } else {
+        state.seats.row((result.reader.owner, caller.id)) == result.seat
+      }
+  }
+
   if not state.clients.has(client) { fail error.not_found() }
   seat = error.found(state.seat_of(caller.id, caller.role, client))
   Viewer { reader: private_rows.read_as(client), seat }
@@ -76,6 +86,11 @@ pub fn Viewer.team(self) -> Text? {
 
 // A planner may change only what belongs to their own team, and a manager may change anything.
 pub fn Viewer.require_team(self, owner: Text?) {
+  claim succeeds == match @seat {
+    :manager => true
+    :planner(team) => owner is some(name) and name == team
+  }
+
   if @seat is not :manager and @team() != owner {
     fail error.forbidden("Only its own team or a manager may do that.", code: "not_your_team")
   }

@@ -134,6 +134,13 @@ fn Calendar.has_room(self, size: Size) -> Bool {
 // others.
 pub fn Calendar.freeze(edit self, id: Str) {
   claim @follows(old self)
+
+  // That booking is no longer open, and no other one is touched.
+  claim @bookings.get(id) is some(frozen) and frozen.status is not :open
+  claim every other: Text {
+    other == id or @bookings.get(other) == (old self).bookings.get(other)
+  }
+
   claim if (old self).is_sound() { @is_sound() } by { @stays_sound(old self) }
 
   edit booking = @bookings.get(id) else panic("there's no such booking")
@@ -143,6 +150,15 @@ pub fn Calendar.freeze(edit self, id: Str) {
 // Cancels a booking that hasn't been sent, or forgets one that can no longer count.
 pub fn Calendar.remove(edit self, id: Str) {
   claim if (old self).is_sound() { @is_sound() }
+  claim if succeeds {
+    not @bookings.has(id) and @limits == old @limits and @keeps_bookings(old self, except: id)
+  } else {
+    identical(self, old self)
+  }
+
+  // A sent booking stays for just as long as the longest gap that a manager could still set.
+  claim (old self).bookings.get(id) is some(was)
+    and fails == (was.status is :sent and old @now - was.mailing.send_at < 24h * 31)
 
   is_sent = @booking(id).status is :sent
   if is_sent and @booking(id).is_recent(@now) { fail Refusal.still_counts }
@@ -154,6 +170,7 @@ pub fn Calendar.remove(edit self, id: Str) {
 // Fails with a FrozenConflict if only changing a frozen list could meet the new limits.
 pub fn Calendar.set_limits(edit self, limits: Limits) {
   claim if succeeds { @limits == limits and @is_shared_out() } else { identical(self, old self) }
+  claim @keeps_bookings(old self, except: none)
   claim if (old self).is_sound() { @is_sound() }
 
   var draft = Calendar { ..self, limits }

@@ -159,6 +159,17 @@ pub spec fn Calendar.is_reshared(self, before: Calendar) -> Bool {
     }
 }
 
+// Apart from that one, it has the same bookings as `before`, and the same frozen and sent lists.
+pub spec fn Calendar.keeps_bookings(self, before: Calendar, except: Text?) -> Bool {
+  every id: Text {
+    except == some(id) or match (before.bookings.get(id), @bookings.get(id)) {
+      (some(was), some(booking)) => is_kept(was, booking)
+      (none, none) => true
+      else => false
+    }
+  }
+}
+
 pub spec fn is_kept(was: Booking, booking: Booking) -> Bool {
   booking.mailing == was.mailing
     and booking.number == was.number
