@@ -11,6 +11,13 @@
   the limit can't be broken, so the new limits are refused while an unsent frozen list would break
   them. Mailings that have already gone never stop a change of limits.
 - **Who decides a priority?** Whoever books. Nothing stops a team from always choosing the highest.
+- **Should a reason describe today's calendar?** Taken as no. A frozen list keeps its reasons even if
+  the mailing that one names is canceled, and a weekly reason can outlast a newer gap (see below).
+- **Are the quotas large enough?** The spec has none. A sent booking holds its list for 31 days, so a
+  client that uploads 250,000 people afresh for each mailing gets 20 mailings in that time. One planner
+  can use up a client's quotas that way, and no manager can free them sooner.
+- **Should anyone be able to join?** Taken as yes. No route changes a password or closes an account, so
+  the cure for a stolen password is to take its seats away, which doesn't work for the admin's.
 
 ## Rules that must always hold
 1. Nobody gets more than the weekly limit in any rolling week, whether the other mailings come
@@ -18,7 +25,8 @@
 2. Nobody gets two mailings closer together than the minimum gap.
 3. A mailing never loses a recipient to a lower priority one, unless that one is frozen.
 4. A frozen list never changes, nor does any that was handed out as final, whatever the clock does.
-5. Everyone on a booking's list is either included or omitted with a true reason, exactly once.
+5. Everyone on a booking's list is either included or omitted with a reason, exactly once. The reason is
+   true while the booking is open, and is kept as it was once that's frozen.
 6. A time that's offered as clear costs no mailing any recipient.
 7. Only a client's own people see or change its data, and only its managers set its limits.
 
