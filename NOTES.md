@@ -1,23 +1,9 @@
 # Notes
 
 ## Open questions about the spec
-- **Do limits reach across clients?** Taken as no. Each client's subscribers are its own, and the
-  same identifier at two clients is two people.
-- **Is "per person" one setting, or one for each subscriber?** Taken as one gap and one weekly limit
-  for a client, which each of its subscribers gets.
-- **Who freezes a list, and when?** Its team or a manager, at any time. It also freezes by itself at
-  its sending time. So a team can shield a mailing from higher priorities by freezing it early.
-- **What if a manager tightens the limits after a list is frozen?** The frozen list can't change and
-  the limit can't be broken, so the new limits are refused while an unsent frozen list would break
-  them. Mailings that have already gone never stop a change of limits.
-- **Who decides a priority?** Whoever books. Nothing stops a team from always choosing the highest.
-- **Should a reason describe today's calendar?** Taken as no. A frozen list keeps its reasons even if
-  the mailing that one names is canceled, and a weekly reason can outlast a newer gap (see below).
-- **Are the quotas large enough?** The spec has none. A sent booking holds its list for 31 days, so a
-  client that uploads 250,000 people afresh for each mailing gets 20 mailings in that time. One planner
-  can use up a client's quotas that way, and no manager can free them sooner.
-- **Should anyone be able to join?** Taken as yes. No route changes a password or closes an account, so
-  the cure for a stolen password is to take its seats away, which doesn't work for the admin's.
+- **Should a full calendar get suggestions?** Taken as no. None of them could be booked, so the request
+  gets 409 `quota`, as an offer does, unless `instead_of` makes room.
+- **Do repeats count toward the 400 closed dates?** Taken as yes, as they do in an uploaded list.
 
 ## Rules that must always hold
 1. Nobody gets more than the weekly limit in any rolling week, whether the other mailings come
@@ -27,18 +13,33 @@
 4. A frozen list never changes, nor does any that was handed out as final, whatever the clock does.
 5. Everyone on a booking's list is either included or omitted with a reason, exactly once. The reason is
    true while the booking is open, and is kept as it was once that's frozen.
-6. A time that's offered as clear costs no mailing any recipient.
-7. Only a client's own people see or change its data, and only its managers set its limits.
+6. A clear time is inside the client's sending hours, and costs no mailing any recipient.
+7. Only a client's own people see or change its data, and only its managers set its limits and hours.
+8. No unsent booking is outside its client's sending hours, even when a booking and new hours arrive
+   together.
+9. Booking a suggested time on the same calendar does just what the suggestion said, and no time
+   considered that day affects fewer people.
 
 ## Other rules
+- Limits don't reach across clients: the same identifier at two clients is two people. A client has one
+  gap and one weekly limit, which each of its subscribers gets.
+- Whoever books chooses the priority, and nothing stops a team from always choosing the highest.
+- A list is frozen by its team or a manager, at any time, and by itself at its sending time. So a team
+  can shield a mailing from higher priorities by freezing it early.
+- New limits are refused while an unsent frozen list would break them. Mailings that have already gone
+  never stop a change of limits or of hours.
 - A week is any 168 hours. Mailings exactly a week apart don't share one, and mailings exactly the gap
   apart are allowed.
 - At equal priority, the booking that was made first keeps the recipient.
 - An open booking's recipients can shrink or grow with any booking, cancellation or change of limits,
-  even if it was booked whole. A frozen one gains nobody either, and keeps the reasons that it froze with.
+  even if it was booked whole. A frozen one gains nobody either, and keeps the reasons that it froze with,
+  even if the mailing that one names is canceled.
 - A booking that loses nobody itself is accepted even if it takes recipients from lower priorities.
-- The clear time is the earliest one from the time asked for, and may be at night. An offer reserves
-  nothing.
+- The clear time is the earliest one inside the hours, from the time asked for, and needn't be a quarter
+  hour. Neither an offer nor a suggestion reserves anything.
+- A time that has passed gets `in_the_past`, even if it's outside the hours. A future one that's outside
+  gets `outside_hours`, even if the calendar is full.
+- `instead_of` may name any team's booking, frozen or not. A sent one is refused however old it is.
 - If both limits leave someone out, the reason is the gap. That's judged at each booking, cancellation
   and change of limits, against the mailings that come first then. If a lower priority that's too close
   freezes or goes afterward, a weekly reason stays, and is still true, until the next of those changes.
@@ -47,10 +48,14 @@
 - That a booking is sent is saved with the client's next calendar change, or when an open booking's
   recipients are fetched after its time. Setting the machine's clock back undoes only what isn't saved.
   If the server can't save, that fetch fails, so freeze ahead of time what mustn't be late.
-- A client's changes run one at a time, in order, and so do its offers, in a line of their own. Each may
-  take two minutes, with its wait. Fetching recipients waits, with the changes, only if it has to save.
+- A client's changes run one at a time, in order, and so do its offers and suggestions, in a line of
+  their own. Each may take two minutes, with its wait. Fetching recipients waits, with the changes, only
+  if it has to save.
 - To move a booking or change its priority, cancel it and book again. To change a list, upload a new one.
-- A sending time has to be in the future, and before the year 9999.
+- A sending time has to be in the future, and before the year 9999. No later time is suggested.
+- A sent booking holds its list for 31 days, so a client that uploads 250,000 people afresh for each
+  mailing gets 20 mailings in that time. One planner can use up a client's quotas that way, and no
+  manager can free them sooner.
 - An identifier is 1 to 128 printable ASCII characters, with no space or @. Case matters, so teams have
   to hash their subscribers in the same way. An upload's duplicates are dropped and counted, an empty
   list is refused, and recipients come back sorted.
@@ -58,3 +63,5 @@
 - Anyone who can reach the service can make an account under a free name, so a manager should confirm a
   colleague's name before giving it a seat. A name can't have an @ after its first character, since
   the service can't confirm an email address.
+- No route changes a password or closes an account, so the cure for a stolen password is to take its
+  seats away, which doesn't work for the admin's.
