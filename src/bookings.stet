@@ -7,7 +7,7 @@ import uuid
 import server/http { Created, Reply, Request, Response, SignedIn }
 import server/verbs { Verbs }
 import ./access { Viewer }
-import ./calendar { Mailing, Priority, Refusal }
+import ./calendar { Mailing, OutsideHours, Priority, Refusal }
 import ./changes
 import ./state { database, Name, State }
 import ./views { BookingView, OfferView, SplitView }
@@ -38,7 +38,7 @@ fn list(caller: SignedIn<Text>, request: Request, client: Str, period: Period) -
   database.read(request, state => {
     var found = access.viewer_for(state, caller, client).bookings(state)
     found.retain(((_, booking)) => period.has(booking.mailing.send_at))
-    found.sort_by(((_, booking)) => (booking.mailing.send_at, booking.number))
+    found.sort_by(((_, booking)) => booking.place())
     BookingsView { bookings: found.map(((id, booking)) => views.of_booking(id, booking, now)) }
   })
 }
@@ -84,12 +84,7 @@ data Inquiry is Json { list: Text, send_at: SendTime, priority: Priority = usual
 data FullOfferView is Json { offer: format.Flat<OfferView>, recipients: SplitView }
 
 // Books on a copy of the calendar, and reports what happened.
-fn make_offer(
-  caller: SignedIn<Text>,
-  request: Request,
-  client: Str,
-  inquiry: Inquiry,
-) -> FullOfferView {
+fn make_offer(caller: SignedIn<Text>, request: Request, client: Str, inquiry: Inquiry) -> Response {
   mailing = Mailing {
     list_id: inquiry.list,
     send_at: inquiry.send_at.moment(),
@@ -102,12 +97,18 @@ fn make_offer(
       viewer = access.viewer_for(state, caller, client)
       before = changes.load(state, viewer, now)
       var after = copy before
-      after.book("trial", "", none, mailing) catch refusal { fail refused(refusal) }
+      after.book("trial", "", none, mailing) catch failure {
+        match failure {
+          OutsideHours(it) => return outside_hours(it)
+          Refusal(it) => fail refused(it)
+        }
+      }
+
       split = after.booking("trial").outcome.split(viewer.list(state, inquiry.list).audience)
-      FullOfferView {
+      http.json_of(200, FullOfferView {
         offer: format.Flat(views.of_offer(before, after, "trial")),
         recipients: views.of_split(split),
-      }
+      })
     })
   })
 }
@@ -127,7 +128,13 @@ fn book(caller: SignedIn<Text>, request: Request, client: Str, new: NewBooking) 
   mailing = Mailing { list_id: new.list, send_at: new.send_at.moment(), priority: new.priority }
   changes.change(caller, request, client, (viewer, calendar) => {
     before = copy calendar
-    calendar.book(id, new.name, viewer.team(), mailing) catch refusal { fail refused(refusal) }
+    calendar.book(id, new.name, viewer.team(), mailing) catch failure {
+      match failure {
+        OutsideHours(it) => return outside_hours(it)
+        Refusal(it) => fail refused(it)
+      }
+    }
+
     if calendar.booking(id).outcome.omitted() > 0 and not new.accept_reduced {
       message = "Some recipients would be left out. Book the clear time, or set accept_reduced."
       offer = views.of_offer(before, calendar, id)
@@ -152,6 +159,14 @@ fn delete(caller: SignedIn<Text>, request: Request, client: Str, id: Str) -> Res
     calendar.remove(id) catch refusal { fail refused(refusal) }
     http.empty(204)
   })
+}
+
+data OutsideView is Json { error: Text, message: Text, clear_time: Text }
+
+fn outside_hours(refusal: OutsideHours) -> Response {
+  message = "That's outside the client's sending hours. Book the clear time, or another inside."
+  clear_time = views.in_bangkok(refusal.clear_time)
+  http.json(409, json.encode(OutsideView { error: "outside_hours", message, clear_time }))
 }
 
 fn refused(refusal: Refusal) -> error.Error {

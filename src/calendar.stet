@@ -2,6 +2,7 @@
 part clear_time, promises, proofs/allocation, proofs/carrying, proofs/clear_booking
 
 import ./audience { Audience }
+import ./hours { Hours, is_inside }
 import ./inbox {
   Inbox, Limits, Reason, all_have_room, are_too_close, count_in_week, has_room, is_in_week,
   is_less_busy, is_near, is_right_verdict, is_true_reason,
@@ -41,17 +42,27 @@ pub fn Booking.status_at(self, now: Moment) -> Status {
 // Whether any limits could make it count against a mailing that's still to be sent.
 pub fn Booking.is_recent(self, now: Moment) -> Bool { now - @mailing.send_at < inbox.longest_reach }
 
+// The calendar is shown in this order.
+pub fn Booking.place(self) -> (Moment, Int) { (@mailing.send_at, @number) }
+
 // Of two bookings that contest a recipient, the one with the lower rank keeps them.
 fn Booking.rank(self) -> (Int, Int, Int) { (Int(@status), -@mailing.priority, @number) }
 
 pub type Refusal = no_such_list | in_the_past | over_quota | still_counts
 
+// The time that was asked for is outside the sending hours.
+pub data OutsideHours { clear_time: Moment }
+
 // This booking is frozen and unsent, and its recipients don't fit the limits.
 pub data FrozenConflict { booking: Text }
+
+// These bookings are unsent, and outside the hours. They're in the calendar's order.
+pub data HoursConflict { bookings: List<Text> }
 
 pub type Calendar {
   pub readonly now: Moment,
   pub readonly limits: Limits,
+  pub readonly hours: Hours,
   pub readonly lists: Map<Text, Frozen<Audience>>,
   pub readonly bookings: Map<Text, Booking>,
 }
@@ -60,6 +71,7 @@ pub type Calendar {
 pub fn Calendar.new(
   now: Moment,
   limits: Limits,
+  hours: Hours,
   take lists: Map<Text, Frozen<Audience>>,
   take bookings: Map<Text, Booking>,
 ) -> Calendar {
@@ -72,13 +84,15 @@ pub fn Calendar.new(
 
   // A sound calendar is still sound at any other time.
   claim every saved: Calendar {
-    if saved.is_made_of(limits, old lists, old bookings) and saved.is_sound() { result.is_sound() }
+    if saved.is_made_of(limits, hours, old lists, old bookings) and saved.is_sound() {
+      result.is_sound()
+    }
   }
 
   for _, edit booking in bookings { booking.status = booking.status_at(now) }
-  calendar = Calendar { now, limits, lists, bookings }
+  calendar = Calendar { now, limits, hours, lists, bookings }
   prove every saved: Calendar {
-    if saved.is_made_of(limits, old lists, old bookings) and saved.is_sound() {
+    if saved.is_made_of(limits, hours, old lists, old bookings) and saved.is_sound() {
       calendar.is_sound()
     }
   } by {
@@ -115,6 +129,10 @@ pub fn Calendar.book(edit self, id: Str, name: Str, team: Text?, mailing: Mailin
 
   size = (@lists.get(mailing.list_id) else fail Refusal.no_such_list).size()
   if mailing.send_at <= @now { fail Refusal.in_the_past }
+  if not @hours.has(mailing.send_at) {
+    fail OutsideHours { clear_time: @clear_time(mailing.list_id, mailing.send_at) }
+  }
+
   if not @has_room(size) { fail Refusal.over_quota }
 
   number = (@bookings.map((_, it) => it.number).max() else 0) + 1
@@ -176,6 +194,19 @@ pub fn Calendar.set_limits(edit self, limits: Limits) {
   var draft = Calendar { ..self, limits }
   draft.allocate()
   self = draft
+}
+
+// Fails with a HoursConflict if an unsent booking would be outside them.
+pub fn Calendar.set_hours(edit self, hours: Hours) {
+  outside = @bookings.filter_map((id, it) => {
+    if it.status is :sent or hours.has(it.mailing.send_at) { none } else { copy id }
+  })
+
+  if not outside.is_empty() {
+    fail HoursConflict { bookings: outside.sorted_by(id => @booking(id).place()) }
+  }
+
+  @hours = hours
 }
 
 // The ids of the bookings that are still to be sent, or count against one that is, by rank.

@@ -9,14 +9,22 @@ fn calendar_of(gap_days: Int, weekly_limit: Int, names: [Str]) -> Calendar {
     lists[name] = Frozen.of(Audience.of(name.char_list().map(letter => Identifier("{letter}"))))
   }
 
-  Calendar.new(day(0), Limits { min_gap_minutes: gap_days * 1440, weekly_limit }, lists, Map())
+  Calendar.new(
+    day(0),
+    Limits { min_gap_minutes: gap_days * 1440, weekly_limit },
+    hours.always,
+    lists,
+    Map(),
+  )
 }
 
 fn Calendar.add(edit self, id: Str, list_id: Str, on_day: Int, priority: Priority = 3) {
   @book(id, id, none, Mailing { list_id, send_at: day(on_day), priority })
 }
 
-fn Calendar.go_to(edit self, now: Moment) { self = Calendar.new(now, @limits, @lists, @bookings) }
+fn Calendar.go_to(edit self, now: Moment) {
+  self = Calendar.new(now, @limits, @hours, @lists, @bookings)
+}
 
 fn Calendar.gets(self, id: Str) -> Text {
   booking = @booking(id)

@@ -1,6 +1,7 @@
 // Runs generated steps on a Calendar and on the model.
 import ./audience { Audience, Identifier }
-import ./calendar { Calendar, FrozenConflict, Mailing }
+import ./calendar { Calendar, FrozenConflict, Mailing, OutsideHours }
+import ./hours
 import ./model { Entry, Model, Span, Step, WeeklyLimit }
 import ./offer
 
@@ -8,6 +9,12 @@ fn book(edit plain: Model, edit calendar: Calendar, entry: Entry) {
   mailing = Mailing { list_id: entry.list, send_at: entry.at, priority: entry.priority }
   if entry.at <= plain.now {
     expect calendar.book(entry.id, "", none, mailing) fails :in_the_past
+    return
+  }
+
+  if not plain.is_inside(entry.at) {
+    clear_time = plain.clear_time(entry)
+    expect calendar.book(entry.id, "", none, mailing) fails OutsideHours { clear_time }
     return
   }
 
@@ -47,9 +54,16 @@ fn take_step(edit plain: Model, edit calendar: Calendar, step: Step, id: Text) {
         expect calendar.set_limits(limits) fails FrozenConflict { .. }
       }
     }
+    :set_hours(schedule) => {
+      wanted = schedule.hours(plain.now)
+      var outside = List<Text>()
+      calendar.set_hours(wanted) catch conflict { outside = conflict.bookings }
+      expect outside == plain.set_hours(wanted)
+    }
     :wait(span) => {
       plain.wait(span.length())
-      calendar = Calendar(plain.now, calendar.limits, calendar.lists, calendar.bookings)
+      calendar =
+        Calendar(plain.now, calendar.limits, calendar.hours, calendar.lists, calendar.bookings)
     }
   }
 }
@@ -71,7 +85,7 @@ fn run(gap: Span, limit: WeeklyLimit, steps: [Step]) {
   })
 
   var plain = Model { now: Moment.epoch(), gap: gap.length(), limit }
-  var calendar = Calendar(plain.now, plain.limits(), audiences, Map())
+  var calendar = Calendar(plain.now, plain.limits(), hours.always, audiences, Map())
   for i, step in steps {
     take_step(edit plain, edit calendar, step, "{i}")
     expect_same(plain, calendar)
@@ -86,4 +100,8 @@ test "a calendar agrees with a plain model" (gap: Span, limit: WeeklyLimit, step
 
 test "a crowded calendar agrees with a plain model" {
   run(:days(1), 3, model.crowded_steps(each(0..60), 50))
+}
+
+test "a crowded calendar with sending hours agrees with a plain model" {
+  run(:days(1), 3, model.crowded_steps_with_hours(each(0..40), 50))
 }

@@ -77,7 +77,8 @@ pub fn load(state: State, viewer: Viewer, now: Moment) -> Calendar {
 
   lists = Map.of_pairs(viewer.lists(state).map(((id, row)) => (id, row.audience)))
   prove every id: Text { lists.get(id) == viewer.saved_list(state, id) }
-  Calendar(now, viewer.client(state).limits, lists, saved_bookings(state, viewer))
+  client = viewer.client(state)
+  Calendar(now, client.limits, client.hours, lists, saved_bookings(state, viewer))
 }
 
 fn saved_bookings(state: State, viewer: Viewer) -> Map<Text, Booking> {
@@ -106,7 +107,7 @@ fn plan_change(state: State, viewer: Viewer, now: Moment, decide: Decide) -> Pla
   var changed = copy calendar.bookings, removed = copy before
   changed.retain((id, booking) => before.get(id) != some(booking))
   removed.retain((id, _) => not calendar.bookings.has(id))
-  client = Client { ..viewer.client(state), limits: calendar.limits }
+  client = Client { ..viewer.client(state), limits: calendar.limits, hours: copy calendar.hours }
   plan = Plan { now, seat: viewer.seat, client, changed, removed, response }
   prove plan.leads_to(state, viewer, calendar)
   plan

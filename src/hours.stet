@@ -65,13 +65,37 @@ fn Hours.is_open_on(self, day: Int) -> Bool {
 }
 
 pub fn Hours.has(self, at: Moment) -> Bool {
+  claim result == is_inside(self, at)
+
   day = day_of(at)
   @is_open_on(day) and time_on(day, @from) <= at < time_on(day, @before)
 }
 
 // The earliest time inside the hours, from this one on. There is one, since closed dates run out.
 pub fn Hours.first_from(self, earliest: Moment) -> Moment {
+  claim result >= earliest and is_inside(self, result)
+  claim every time: Moment {
+    if earliest <= time < result { not is_inside(self, time) }
+  }
+
   var day = day_of(earliest)
   while not @is_open_on(day) or time_on(day, @before) <= earliest { day += 1 }
   max(earliest, time_on(day, @from))
+}
+
+// The terms of the claims. They count time for themselves, and don't use the code's constants.
+
+const minute_micros = 60 * 1_000_000
+const day_micros = 24 * 60 * minute_micros
+
+spec fn local_micros(at: Moment) -> Int { at.micros() + 420 * minute_micros }
+
+pub spec fn local_day(at: Moment) -> Int { local_micros(at).floor_div(day_micros) }
+
+// Day 4, which is 1970-01-05, was a Monday.
+pub spec fn is_inside(hours: Hours, at: Moment) -> Bool {
+  since_midnight = local_micros(at).floor_mod(day_micros)
+  (any weekday in hours.days { Int(weekday) == (local_day(at) - 4).floor_mod(7) })
+    and (every date in hours.closed_dates { date.day_number() != local_day(at) })
+    and hours.from.minutes * minute_micros <= since_midnight < hours.before.minutes * minute_micros
 }

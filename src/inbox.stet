@@ -1,5 +1,6 @@
 // The limits, as they apply to one person.
 import json { Json }
+import ./hours { Hours, is_inside }
 
 const week = 168h
 const max_gap_minutes = 31 * 24 * 60
@@ -79,12 +80,18 @@ pub fn Inbox.record(edit self, at: Moment) {
   @times.insert(@times.partition_point(time => time <= at), at)
 }
 
-// The earliest time, from this one on, at which all of these people have room for a mailing.
-pub fn first_clear_time(inboxes: [Inbox], limits: Limits, earliest: Moment) -> Moment {
-  claim result >= earliest and all_have_room(inboxes, limits, result)
-  claim is_blocked(inboxes, limits, earliest, result)
+// The earliest time inside the hours, from this one on, at which all of these people have room for
+// a mailing.
+pub fn first_clear_time(
+  inboxes: [Inbox],
+  limits: Limits,
+  hours: Hours,
+  earliest: Moment,
+) -> Moment {
+  claim result >= earliest and is_inside(hours, result) and all_have_room(inboxes, limits, result)
+  claim is_blocked(inboxes, limits, hours, earliest, result)
 
-  var at = earliest
+  var at = hours.first_from(earliest)
   loop {
     tried = at
     for done, inbox in inboxes {
@@ -92,7 +99,8 @@ pub fn first_clear_time(inboxes: [Inbox], limits: Limits, earliest: Moment) -> M
 
       spec entered = at
       loop {
-        invariant at >= entered and is_blocked(inboxes, limits, earliest, at)
+        invariant at >= entered and is_inside(hours, at)
+        invariant is_blocked(inboxes, limits, hours, earliest, at)
 
         reason = inbox.obstacle(limits, at) else break
 
@@ -101,7 +109,7 @@ pub fn first_clear_time(inboxes: [Inbox], limits: Limits, earliest: Moment) -> M
           if at <= time < reason.ends(limits) { not has_room(inbox.times, limits, time) }
         }
 
-        at = reason.ends(limits)
+        at = hours.first_from(reason.ends(limits))
       }
     }
 
@@ -153,10 +161,16 @@ pub spec fn all_have_room(inboxes: [Inbox], limits: Limits, at: Moment) -> Bool 
   every inbox in inboxes { has_room(inbox.times, limits, at) }
 }
 
-// At each time from `start` until `end`, someone has no room.
-pub spec fn is_blocked(inboxes: [Inbox], limits: Limits, start: Moment, end: Moment) -> Bool {
+// At each time inside the hours, from `start` until `end`, someone has no room.
+pub spec fn is_blocked(
+  inboxes: [Inbox],
+  limits: Limits,
+  hours: Hours,
+  start: Moment,
+  end: Moment,
+) -> Bool {
   every time: Moment {
-    if start <= time < end { not all_have_room(inboxes, limits, time) }
+    if start <= time < end and is_inside(hours, time) { not all_have_room(inboxes, limits, time) }
   }
 }
 

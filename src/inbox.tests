@@ -49,7 +49,7 @@ test "a week that's already over the limit doesn't block other weeks" {
 
 test "a clear time suits everyone, even those who had room earlier" {
   inboxes = [inbox_at([140]), inbox_at([100]), inbox_at([300])]
-  expect first_clear_time(inboxes, daily_gap, hour(90)) == hour(164)
-  expect first_clear_time(inboxes, daily_gap, hour(76)) == hour(76)
-  expect first_clear_time([inbox_at([200, 300])], two_a_week, hour(133)) == hour(368)
+  expect first_clear_time(inboxes, daily_gap, hours.always, hour(90)) == hour(164)
+  expect first_clear_time(inboxes, daily_gap, hours.always, hour(76)) == hour(76)
+  expect first_clear_time([inbox_at([200, 300])], two_a_week, hours.always, hour(133)) == hour(368)
 }

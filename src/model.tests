@@ -1,7 +1,9 @@
 // A slow, plain model of a calendar, which is written from the spec and calls none of the code.
 // calendar_model.tests compares a Calendar with it, and server_model.tests the whole server.
 import random
+import time { Date }
 import ./calendar { Priority }
+import ./hours { Hours, QuarterHour, Weekday }
 import ./inbox { Limits, Reason }
 
 const persons = ["a", "b", "c", "d", "e"]
@@ -22,10 +24,10 @@ pub fn list_name(bits: ListBits) -> Text {
 
 // Most times are whole days or just short of one, so that ties and boundaries are common.
 type Days = Int where 0 <= it <= 10
-type Hours = Int where 0 <= it <= 36
+type HourCount = Int where 0 <= it <= 36
 type MonthDays = Int where 29 <= it <= 31
 type Minutes = Int where 0 <= it <= 31 * 24 * 60
-pub type Span = days(Days) | hours(Hours) | month(MonthDays) | minutes(Minutes)
+pub type Span = days(Days) | hours(HourCount) | month(MonthDays) | minutes(Minutes)
 
 pub fn Span.length(self) -> Duration {
   match self {
@@ -44,11 +46,29 @@ pub table Early | by: Duration {
 
 pub type WeeklyLimit = Int where 1 <= it <= 5
 
+type DayBits = Int where 1 <= it < 128
+type Quarter = Int where 0 <= it < 96
+
+// Sending hours. `days` has a bit for each, from Monday. The others are the first and last quarter
+// hours, in either order, and a closed date, in days from now.
+pub data Schedule { days: DayBits, ends: (Quarter, Quarter), closed: Days }
+
+pub fn Schedule.hours(self, now: Moment) -> Hours {
+  (a, b) = @ends
+  Hours {
+    days: Weekday.all.filter(day => ((@days >> Int(day)) & 1) == 1),
+    from: QuarterHour { minutes: 15 * min(a, b) },
+    before: QuarterHour { minutes: 15 * max(a, b) + 15 },
+    closed_dates: [date_of(now + 24h * @closed)],
+  }
+}
+
 pub type Step =
   | book(ListBits, Span, Early, Priority)
   | freeze(u8)
   | cancel(u8)
   | set_limits(Span, WeeklyLimit)
+  | set_hours(Schedule)
   | wait(Span)
 
 // Generated lists of steps are mostly short, so these keep a calendar crowded for longer.
@@ -63,6 +83,16 @@ pub fn crowded_steps(seed: Int, count: Size) -> List<Step> {
       early = if rng.below(3) == 0 { Early.all[1 + rng.below(2)] } else { :on_time }
       :book(1 + rng.below(31), some_span(edit rng, 10), early, 1 + rng.below(5))
     }
+  })
+}
+
+// The same, with new hours before every tenth step. They're wide, so most bookings are inside.
+pub fn crowded_steps_with_hours(seed: Int, count: Size) -> List<Step> {
+  var rng = random.new(seed)
+  crowded_steps(seed, count).chunks(10).list().flat_map(steps => {
+    days: Int = 127 & ~(1 << rng.below(8)) & ~(1 << rng.below(8))
+    schedule = Schedule { days, ends: (rng.below(32), 95 - rng.below(32)), closed: rng.below(11) }
+    [Step.set_hours(schedule)] + steps
   })
 }
 
@@ -87,7 +117,23 @@ pub data Entry {
   reasons: Map<Text, List<Reason>> = Map(),
 }
 
-pub data Model { now: Moment, gap: Duration, limit: WeeklyLimit, entries: List<Entry> = [] }
+pub data Model {
+  now: Moment,
+  gap: Duration,
+  limit: WeeklyLimit,
+  hours: Hours? = none,
+  entries: List<Entry> = [],
+}
+
+fn date_of(at: Moment) -> Date { time.date(at + 7h) }
+
+pub fn Model.is_inside(self, at: Moment) -> Bool {
+  Hours { days, from, before, closed_dates } = @hours else return true
+  clock = time.time_of_day(at + 7h)
+  days.has(Weekday.all[date_of(at).weekday() - 1])
+    and not closed_dates.has(date_of(at))
+    and from.minutes <= clock.hour * 60 + clock.minute < before.minutes
+}
 
 pub fn Model.limits(self) -> Limits {
   Limits { min_gap_minutes: @gap.seconds() / 60, weekly_limit: @limit }
@@ -145,20 +191,24 @@ pub fn Model.expect_sound(self) {
   var again = copy self
   again.share_out()
   expect @keeps_limits() and again.entries.map(it => it.gets) == @entries.map(it => it.gets)
+  expect @entries.all(it => it.at <= @now or @is_inside(it.at))
 }
 
-// The first time at which booking this would leave nobody out of any mailing. It tries each day,
-// each moment at which another mailing stops counting, and the one just before that.
+// The first time inside the hours at which booking this would leave nobody out of any mailing. It
+// tries each day, each moment at which another mailing stops counting, and the one just before
+// that. From a time outside the hours, it tries the next quarter hour.
 pub fn Model.clear_time(self, wanted: Entry) -> Moment {
   ends = @entries.flat_map(it => [it.at + @gap, it.at + week]).flat_map(end => [end - 1us, end])
   var at = wanted.at, next_day = at + 24h
   loop {
+    while not @is_inside(at) { at = at.round_down(15m) + 15m }
+    while next_day <= at { next_day += 24h }
+
     var trial = copy self
     trial.book(Entry { ..wanted, at })
     if trial.entries.map(it => it.gets) == @entries.map(it => it.gets) + [wanted.list] { return at }
 
     at = min(next_day, ends.filter(end => end > at).min() else next_day)
-    if at == next_day { next_day += 24h }
   }
 }
 
@@ -201,8 +251,16 @@ pub fn Model.set_limits(edit self, gap: Duration, limit: WeeklyLimit) -> Bool {
   true
 }
 
-pub fn Model.wait(edit self, time: Duration) {
-  @now += time
+// Returns the ids of the bookings that are in the way, if the hours have to be refused.
+pub fn Model.set_hours(edit self, hours: Hours) -> List<Text> {
+  tried = Model { ..self, hours }
+  outside = @entries.filter(it => it.at > @now and not tried.is_inside(it.at))
+  if outside.is_empty() { self = tried }
+  outside.sorted_by(it => it.at).map(it => it.id)
+}
+
+pub fn Model.wait(edit self, length: Duration) {
+  @now += length
   for edit entry in @entries {
     if entry.at <= @now { entry.is_frozen = true }
   }

@@ -197,14 +197,16 @@ pub spec fn Calendar.is_long_gone(self, booking: Booking) -> Bool {
   booking.mailing.send_at <= @now and not is_near(booking.mailing.send_at, @now, @limits)
 }
 
-// It has those limits and bookings, and the same lists for them.
+// It has those limits, hours and bookings, and the same lists for them.
 pub spec fn Calendar.is_made_of(
   self,
   limits: Limits,
+  hours: Hours,
   lists: Map<Text, Frozen<Audience>>,
   bookings: Map<Text, Booking>,
 ) -> Bool {
   @limits == limits
+    and @hours == hours
     and (every id: Text { @bookings.get(id) == bookings.get(id) })
     and every _, it in @bookings {
       @lists.get(it.mailing.list_id) == lists.get(it.mailing.list_id)

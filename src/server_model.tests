@@ -119,6 +119,7 @@ fn Trial.take_step(edit self, step: Step) {
       status = @office.set_limits(gap.length().seconds() / 60, limit).status()
       expect status == if @plain.set_limits(gap.length(), limit) { 200 } else { 409 }
     }
+    :set_hours(_) => {}  // No route sets them yet.
     :wait(span) => {
       @plain.wait(span.length())
       @catch_up()

@@ -5,6 +5,7 @@ import server/saved_state { Tx }
 import server/store
 import ./audience { Audience }
 import ./calendar { Booking }
+import ./hours { Hours }
 import ./inbox { Limits }
 import ./spot_check { Booked }
 
@@ -18,6 +19,7 @@ pub type Name = Text
 pub data Client {
   name: Name,
   limits: Limits = Limits { min_gap_minutes: 24 * 60, weekly_limit: 3 },
+  hours: Hours = hours.always,
   revision: Int = 0,
 }
 

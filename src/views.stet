@@ -2,10 +2,9 @@
 import json { Json }
 import time { Timestamp }
 import ./calendar { Booking, Calendar, Status }
+import ./hours { bangkok_offset }
 import ./offer { Offer }
 import ./outcome { Omission, Split }
-
-const bangkok_offset = 7 * 60  // Thailand has no daylight saving time.
 
 pub fn in_bangkok(moment: Moment) -> Text {
   Timestamp.of(moment).format_with_offset(bangkok_offset)
