@@ -1,7 +1,7 @@
 // Races, repeats and crashes.
 import json
 import server/scenarios { Reply, day, move_clock, power_loss, set_disk_fault, start, wait }
-import ./scenes { Office, booking_body, march, open_office, with_server }
+import ./scenes { Office, booking_body, hours_body, march, open_office, with_server }
 
 test "when several teams book the same slot at once, one gets it" with scenarios {
   with_server(() => {
@@ -51,6 +51,27 @@ test "a list isn't both booked and deleted" with scenarios {
     )
 
     expect statuses is (201, 409) | (404, 204)
+  })
+}
+
+test "of a booking and hours that leave it out, only one is accepted" with scenarios {
+  with_server(() => {
+    office = open_office("tea")
+    list = office.upload("a")
+    statuses = simulate(
+      only: [],
+      () => tasks.all(
+        () => office.book(list, march(10)).status(),
+        () => office.set_hours(hours_body("wed", "11:00", "20:00")).status(),
+      ),
+    )
+
+    saved = (
+      office.red.get("{office.path}/bookings").int_at("bookings.size"),
+      office.red.get(office.path).text_at("hours.from") == "11:00",
+    )
+
+    expect (statuses, saved) is ((201, 409), (1, false)) | ((409, 200), (0, true))
   })
 }
 

@@ -5,8 +5,9 @@ import server/http { Created, Reply, Request, Response, SignedIn, Staff }
 import server/private_rows { Private }
 import server/verbs { Verbs }
 import ./access { Viewer }
-import ./calendar { FrozenConflict }
+import ./calendar { FrozenConflict, HoursConflict }
 import ./changes
+import ./hours { Hours }
 import ./inbox { Limits }
 import ./state { Client, database, Name, Seat, State }
 
@@ -17,18 +18,18 @@ pub fn add_routes(edit router: http.Router<Text>) {
   router.read("GET /clients/:client/people", list_people)
   router.write("PUT /clients/:client/people/:name", give_seat)
   router.write("DELETE /clients/:client/people/:name", remove_seat)
-  router.with(
-    changes.limits_for_work,
-    group => group.write("PUT /clients/:client/limits", set_limits),
-  )
+  router.with(changes.limits_for_work, group => {
+    group.write("PUT /clients/:client/limits", set_limits)
+    group.write("PUT /clients/:client/hours", set_hours)
+  })
 }
 
 data NewClient is Json { name: Name }
-data ClientView is Json { id: Text, name: Text, limits: Limits }
+data ClientView is Json { id: Text, name: Text, limits: Limits, hours: Hours }
 data ClientsView is Json { clients: List<ClientView> }
 
 fn view(id: Str, client: Client) -> ClientView {
-  ClientView { id, name: client.name, limits: client.limits }
+  ClientView { id, name: client.name, limits: client.limits, hours: client.hours }
 }
 
 fn create(admin: Staff<Text>, request: Request, new: NewClient) -> Response {
@@ -68,6 +69,22 @@ fn set_limits(caller: SignedIn<Text>, request: Request, client: Str, limits: Lim
     }
 
     http.json_of(200, limits)
+  })
+}
+
+data HoursConflictView is Json { error: Text, message: Text, bookings: List<Text> }
+
+fn set_hours(caller: SignedIn<Text>, request: Request, client: Str, hours: Hours) -> Response {
+  changes.change(caller, request, client, (viewer, calendar) => {
+    viewer.require_manager()
+    calendar.set_hours(hours.tidied()) catch HoursConflict(conflict) {
+      message =
+        "Some bookings would be outside these hours. Cancel them, or wait until they're sent."
+      body = HoursConflictView { error: "hours_conflict", message, bookings: conflict.bookings }
+      return http.json(409, json.encode(body))
+    }
+
+    http.json_of(200, calendar.hours)
   })
 }
 

@@ -3,12 +3,17 @@ import server/access_test { Customer }
 import server/request_search
 import server/scenarios
 import server/two_worlds
-import ./scenes { Office, add_planner, log_in, march, open_office, sign_up, with_server }
+import ./scenes {
+  Office, add_planner, hours_body, log_in, march, open_office, sign_up, with_server,
+}
+
+fn office_hours() -> Text { hours_body("mon tue wed thu fri", "09:00", "20:00") }
 
 fn set_up_customer(name: Str) -> Customer {
   office = open_office(name)
   _ = office.upload("{name}-a {name}-b")
   _ = office.book(office.upload("{name}-b {name}-c"), march(10))
+  expect office.set_hours(office_hours()).status() == 200
   spare = add_planner(office.manager, office.path, "{name}-spare", "red")
   removal = office.manager.new_request("DELETE", "{office.path}/people/{name}-spare", "")
   Customer {
@@ -19,6 +24,7 @@ fn set_up_customer(name: Str) -> Customer {
     refused: [
       (office.red, "PUT DELETE /clients/:client/people/*"),
       (office.red, "PUT /clients/:client/limits"),
+      (office.red, "PUT /clients/:client/hours"),
     ],
   }
 }
@@ -45,6 +51,7 @@ test "another client can't tell that there's a booking" with scenarios {
     }) else panic("there are two")
 
     expect root.put("{silk.path}/people/ann", `{"role":"manager"}`).status() == 200
+    expect silk.set_hours(office_hours()).status() == 200
     _ = worlds.secretly(owner: root, outsiders: [ann], () => tea.book(tea.upload("a"), march(10)))
     expect silk.book(silk.upload("a"), march(10)).int_at("included") == 1
   })

@@ -70,3 +70,15 @@ pub fn Office.set_limits(self, min_gap_minutes: Int, weekly_limit: Int) -> Reply
   body = json.object().put("min_gap_minutes", min_gap_minutes).put("weekly_limit", weekly_limit)
   @manager.put("{@path}/limits", body.finish())
 }
+
+pub fn hours_body(days: Str, from: Str, before: Str, closed_dates: List<Text> = []) -> Text {
+  names: List<Text> = days.words().map(day => Text(day))
+  json.object()
+    .put("days", names)
+    .put("from", from)
+    .put("before", before)
+    .put("closed_dates", closed_dates)
+    .finish()
+}
+
+pub fn Office.set_hours(self, body: Str) -> Reply { @manager.put("{@path}/hours", body) }

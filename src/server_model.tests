@@ -1,6 +1,7 @@
 // Runs generated steps on the server's routes and on the model. The power fails at each wait and at
 // the end, so what's compared has been through the disk.
 import json { Json }
+import time
 import server/scenarios { Reply, checkpoint, move_clock, power_loss, start }
 import ./inbox { Reason }
 import ./model { Entry, Model, Span, Step, WeeklyLimit }
@@ -57,6 +58,15 @@ fn Trial.try_booking(edit self, entry: Entry, accept_reduced: Bool) -> Reply {
 fn Trial.book(edit self, wanted: Entry) {
   if wanted.at <= @plain.now {
     expect @try_booking(wanted, true).text_at("error") == "in_the_past"
+    return
+  }
+
+  if not @plain.is_inside(wanted.at) {
+    for refusal in [@offer(wanted, "{wanted.at}"), @try_booking(wanted, true)] {
+      expect refusal.status() == 409 and refusal.text_at("error") == "outside_hours"
+      expect time.parse(refusal.text_at("clear_time")) == @plain.clear_time(wanted)
+    }
+
     return
   }
 
@@ -119,7 +129,16 @@ fn Trial.take_step(edit self, step: Step) {
       status = @office.set_limits(gap.length().seconds() / 60, limit).status()
       expect status == if @plain.set_limits(gap.length(), limit) { 200 } else { 409 }
     }
-    :set_hours(_) => {}  // No route sets them yet.
+    :set_hours(schedule) => {
+      hours = schedule.hours(@plain.now)
+      reply = @office.set_hours(json.encode(hours))
+      outside = @plain.set_hours(hours)
+      if outside.is_empty() {
+        expect reply.status() == 200
+      } else {
+        expect reply.status() == 409 and reply.json_at("bookings") == json.encode(outside)
+      }
+    }
     :wait(span) => {
       @plain.wait(span.length())
       @catch_up()
@@ -164,4 +183,9 @@ test "the server agrees with a plain model" (gap: Span, limit: WeeklyLimit, step
 test "a crowded server agrees with a plain model" with scenarios {
   set_time_limit(120s)
   run(model.crowded_steps(each(100..108), 30))
+}
+
+test "a crowded server with sending hours agrees with a plain model" with scenarios {
+  set_time_limit(120s)
+  run(model.crowded_steps_with_hours(each(100..106), 30))
 }

@@ -75,6 +75,14 @@ fn State.passes_spot_check(self, client: Str) -> Bool {
   spot_check.passes(all, limits, seed: revision)
 }
 
+fn State.keeps_hours(self, client: Str) -> Bool {
+  reader = private_rows.read_as(client)
+  Client { hours, .. } = @clients.get(client)?.read(reader) else return true
+  @bookings.all().under(client).values().all(row => {
+    row.read(reader) is some(it) and (it.status is :sent or hours.has(it.mailing.send_at))
+  })
+}
+
 // It's -1 for a client that doesn't exist.
 fn State.revision(self, client: Str) -> Int {
   @clients.get(client)?.read(private_rows.read_as(client))?.revision else -1
@@ -112,6 +120,14 @@ pub State is saved_state.Stored {
     })
 
     tx.guard_rule("only a client's manager sets its limits", set_by_manager)
+
+    timed_by_manager = clients.all_changes(before.clients, (id, was, now) => {
+      reader = private_rows.read_as(id)
+      was?.read(reader)?.hours == now?.read(reader)?.hours
+        or before.seat_of(tx.user_id, tx.role, id) is some(:manager)
+    })
+
+    tx.guard_rule("only a client's manager sets its hours", timed_by_manager)
 
     seated_by_manager = seats.all_changes(before.seats, ((client, _), _, _) => {
       before.seat_of(tx.user_id, tx.role, client) is some(:manager)
@@ -188,5 +204,8 @@ pub State is saved_state.Stored {
     // Each change to a calendar changes its client's row, by the rule above.
     within_limits = clients.all_changes(before.clients, (id, _, _) => after.passes_spot_check(id))
     tx.guard_rule("nobody in a sample of recipients is over the limits", within_limits)
+
+    within_hours = clients.all_changes(before.clients, (id, _, _) => after.keeps_hours(id))
+    tx.guard_rule("no unsent booking is outside its client's hours", within_hours)
   }
 }

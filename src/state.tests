@@ -2,6 +2,7 @@
 // would notice if a rule were weakened or removed.
 import ./audience { Identifier }
 import ./calendar { Mailing, Status }
+import ./hours { Days }
 import ./inbox { GapMinutes, WeeklyLimit }
 import ./outcome { Outcome }
 
@@ -178,4 +179,41 @@ test "nobody in a sample of recipients is over the limits" {
   })
 
   expect two_more == rule
+}
+
+// The office's bookings are at 08:00 on a Thursday, in Bangkok.
+fn set_days(edit state: State, days: Days) {
+  client = state.clients.get("tea")?.read(private_rows.read_as("tea")) else panic("no client")
+  state.clients.put("tea", Private("tea", Client {
+    ..client,
+    hours: Hours { ..client.hours, days },
+  }))
+}
+
+test "only a client's manager sets its hours" {
+  expect refusal("mali", state => set_days(edit state, [:thu])) == ""
+  expect refusal("pim", state => set_days(edit state, [:thu]))
+    == "only a client's manager sets its hours"
+}
+
+test "no unsent booking is outside its client's hours" {
+  rule = "no unsent booking is outside its client's hours"
+  var before = office(), friday = booking_of(each(Status.all))
+  friday.mailing.send_at += 24h
+  put(edit before, "friday", friday)
+  narrowed = broken_rule(before, "mali", Moment.epoch(), state => {
+    set_days(edit state, [:thu])
+    revise(edit state)
+  })
+
+  expect narrowed == if friday.status is :sent { "" } else { rule }
+
+  before = office()
+  set_days(edit before, [:thu])
+  booked = broken_rule(before, "pim", Moment.epoch(), state => {
+    put(edit state, "friday", Booking { ..friday, status: :open })
+    revise(edit state)
+  })
+
+  expect booked == rule
 }
