@@ -51,6 +51,35 @@ pub fn Inbox.obstacle(self, limits: Limits, at: Moment) -> Reason? {
   none
 }
 
+// The times between these two, and not at either. They're in microseconds, which don't clamp as
+// Moments do.
+pub data Span { after: Int, before: Int }
+
+// The times at which one more mailing would break the limits. The spans may overlap.
+pub fn Inbox.blocked_spans(self, limits: Limits) -> List<Span> {
+  claim every at: Moment {
+    has_room(@times, limits, at) == not any span in result { is_in_span(at, span) }
+  }
+
+  @spans_near(1, limits.gap()) + @spans_near(limits.weekly_limit, week)
+}
+
+// For each run of `count` mailings, the times at which it and one more would fit in `length`.
+fn Inbox.spans_near(self, count: WeeklyLimit, length: Duration) -> List<Span> {
+  var spans = List<Span>()
+  for i in count - 1..@times.size {
+    (first, last) = (@times[i + 1 - count], @times[i])
+    if last - first < length {
+      spans.push(Span {
+        after: last.micros() - length.micros(),
+        before: first.micros() + length.micros(),
+      })
+    }
+  }
+
+  spans
+}
+
 // Adds a mailing if the limits allow it, and otherwise returns why they don't.
 pub fn Inbox.admit(edit self, limits: Limits, at: Moment) -> Reason? {
   claim is_right_verdict(result, old @times, limits, at)
@@ -137,6 +166,10 @@ spec fn is_in_order(times: [Moment]) -> Bool {
 
 pub spec fn is_in_week(time: Moment, start: Moment) -> Bool {
   0 <= time.micros() - start.micros() < week_micros
+}
+
+pub spec fn is_in_span(time: Moment, span: Span) -> Bool {
+  span.after < time.micros() < span.before
 }
 
 pub spec fn count_in_week(times: [Moment], start: Moment) -> Int {

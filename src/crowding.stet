@@ -1,0 +1,32 @@
+// Counts the people who have no room for a mailing, at many times at once. Asking each inbox about
+// each quarter hour of a month would take minutes, so this asks when it's blocked.
+import ./inbox { Inbox, Limits, has_room }
+
+// For each of these times, how many of these people have no room then.
+pub fn count_blocked(inboxes: [Inbox], limits: Limits, times: [Moment]) -> List<Int> {
+  require times.is_sorted()
+  claim result.size == times.size
+  claim every i, at in times {
+    result[i] == inboxes.count(inbox => not has_room(inbox.times, limits, at))
+  }
+
+  var counts = List.filled(times.size, 0)
+  for inbox in inboxes { add_blocked(edit counts, inbox, limits, times) }
+  counts
+}
+
+fn add_blocked(edit counts: List<Int>, inbox: Inbox, limits: Limits, times: [Moment]) {
+  require times.is_sorted(), counts.size == times.size
+  claim counts.size == times.size
+  claim every i, at in times {
+    counts[i] == (old counts)[i] + Int(not has_room(inbox.times, limits, at))
+  }
+
+  // Spans overlap, so each one skips the times that an earlier one has counted.
+  var counted = 0
+  for span in inbox.blocked_spans(limits).sorted_by(it => it.after) {
+    first = max(counted, times.partition_point(at => at.micros() <= span.after))
+    counted = max(first, times.partition_point(at => at.micros() < span.before))
+    for i in first..counted { counts[i] += 1 }
+  }
+}
