@@ -1,7 +1,8 @@
 // One client's bookings, and who gets each. Nothing here uses the store or the clock.
-part clear_time, promises, proofs/allocation, proofs/carrying, proofs/clear_booking
+part best_times, clear_time, promises, proofs/allocation, proofs/carrying, proofs/clear_booking
 
 import ./audience { Audience }
+import ./crowding
 import ./hours { Hours, is_inside }
 import ./inbox {
   Inbox, Limits, Reason, all_have_room, are_too_close, count_in_week, has_room, is_in_week,
@@ -10,6 +11,7 @@ import ./inbox {
 import ./inboxes { have_gained, is_included }
 import ./outcome { Outcome }
 import ./people { People }
+import ./slots { Slot, Window }
 
 // Each client's quotas. The last two bound the work of sharing out the recipients.
 const max_bookings = 10_000

@@ -142,3 +142,14 @@ test "a reason stands until the recipients are next shared out" {
   calendar.add("unrelated", "a", 100)
   expect calendar.booking("middle").outcome.verdict(0) == :too_close(day(11))
 }
+
+test "a calendar that couldn't be booked has no best times" {
+  window = Window { from: day(1), before: day(2) }
+  var calendar = calendar_of(0, 1, ["a"])
+  expect calendar.best_times("b", window) fails :no_such_list
+
+  calendar.add("0", "a", 100)
+  booking = copy calendar.booking("0")
+  for number in 1..1_000 { calendar.bookings["{number}"] = booking }
+  expect calendar.best_times("a", window) fails :over_quota
+}

@@ -2,8 +2,9 @@
 import ./audience { Audience, Identifier }
 import ./calendar { Calendar, FrozenConflict, Mailing, OutsideHours }
 import ./hours
-import ./model { Entry, Model, Span, Step, WeeklyLimit }
+import ./model { Entry, Model, Span, Step, Suggested, WeeklyLimit }
 import ./offer
+import ./slots { Window }
 
 fn book(edit plain: Model, edit calendar: Calendar, entry: Entry) {
   mailing = Mailing { list_id: entry.list, send_at: entry.at, priority: entry.priority }
@@ -79,7 +80,7 @@ fn expect_same(plain: Model, calendar: Calendar) {
   }
 }
 
-fn run(gap: Span, limit: WeeklyLimit, steps: [Step]) {
+fn run(gap: Span, limit: WeeklyLimit, steps: [Step]) -> (Model, Calendar) {
   audiences = Map.of(List.filled_by(31, i => model.list_name(i + 1)), list => {
     (copy list, Frozen.of(Audience.of(list.char_list().map(letter => Identifier("{letter}")))))
   })
@@ -90,18 +91,44 @@ fn run(gap: Span, limit: WeeklyLimit, steps: [Step]) {
     take_step(edit plain, edit calendar, step, "{i}")
     expect_same(plain, calendar)
   }
+
+  (plain, calendar)
 }
 
 type Steps = List<Step> where it.size <= 40
 
 test "a calendar agrees with a plain model" (gap: Span, limit: WeeklyLimit, steps: Steps) {
-  run(gap, limit, steps)
+  _ = run(gap, limit, steps)
 }
 
 test "a crowded calendar agrees with a plain model" {
-  run(:days(1), 3, model.crowded_steps(each(0..60), 50))
+  _ = run(:days(1), 3, model.crowded_steps(each(0..60), 50))
 }
 
 test "a crowded calendar with sending hours agrees with a plain model" {
-  run(:days(1), 3, model.crowded_steps_with_hours(each(0..40), 50))
+  _ = run(:days(1), 3, model.crowded_steps_with_hours(each(0..40), 50))
+}
+
+test "a crowded calendar's suggestions agree with booking each time on a plain model" {
+  set_time_limit(120s)
+  seed = each(0..40)
+  steps = if seed % 2 == 0 {
+    model.crowded_steps(seed, 30)
+  } else {
+    model.crowded_steps_with_hours(seed, 30)
+  }
+
+  (plain, calendar) = run(:days(1), 3, steps)
+  (list, priority) = (model.list_name(31 - seed % 7), 1 + seed % 5)
+  window = Window { from: plain.now - 50m, before: plain.now + 24h * 7 }
+  found = offer.suggest(calendar, list, priority, window).map(it => Suggested {
+    at: it.slot.send_at,
+    affected: it.slot.affected,
+    included: it.included,
+    omitted: it.omitted,
+    losses: it.losses.map(loss => (loss.booking, loss.recipients)).sorted(),
+  })
+
+  wanted = Entry { id: "new", list, at: plain.now, priority }
+  expect found == plain.suggestions(wanted, window.from, window.before)
 }

@@ -223,6 +223,50 @@ pub fn Model.losses_since(self, earlier: Model) -> List<(Text, Int)> {
   losses.sorted()
 }
 
+pub data Suggested {
+  at: Moment,
+  affected: Int,
+  included: Int,
+  omitted: Int,
+  losses: List<(Text, Int)>,
+}
+
+// Books at each time that's considered, and sees who is left out or loses a mailing.
+pub fn Model.suggestions(self, wanted: Entry, from: Moment, before: Moment) -> List<Suggested> {
+  var by_day = Map<Date, Suggested>(), at = from.round_down(15m)
+  while at < before {
+    if at >= from and at > @now and @is_inside(at) {
+      tried = @try_out(Entry { ..wanted, at })
+      edit best = by_day.get_or_insert(date_of(at), tried)
+      if tried.affected < best.affected { best = tried }
+    }
+
+    at += 15m
+  }
+
+  copy by_day.values().sorted_by(it => (it.affected, it.at)).first_items(5)
+}
+
+fn Model.try_out(self, wanted: Entry) -> Suggested {
+  var trial = copy self
+  trial.book(wanted)
+  gets = trial.entries[@entries.size].gets
+  var hurt = Set.of(persons.filter(it => wanted.list.contains(it) and not gets.contains(it)))
+  for i, was in @entries {
+    hurt.extend(
+      persons.filter(it => was.gets.contains(it) and not trial.entries[i].gets.contains(it))
+    )
+  }
+
+  Suggested {
+    at: wanted.at,
+    affected: hurt.size,
+    included: gets.size,
+    omitted: wanted.list.size - gets.size,
+    losses: trial.losses_since(self),
+  }
+}
+
 pub fn Model.book(edit self, entry: Entry) {
   @entries.push(entry)
   @share_out()
