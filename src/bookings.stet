@@ -2,21 +2,24 @@
 import error
 import format
 import json { Json }
-import time { Timestamp }
+import time { Date, Timestamp }
 import uuid
 import server/http { Created, Reply, Request, Response, SignedIn }
 import server/verbs { Verbs }
 import ./access { Viewer }
 import ./calendar { Mailing, OutsideHours, Priority, Refusal }
 import ./changes
+import ./offer
+import ./slots { Window }
 import ./state { database, Name, State }
-import ./views { BookingView, OfferView, SplitView }
+import ./views { BookingView, OfferView, SplitView, SuggestionView }
 
 pub fn add_routes(edit router: http.Router<Text>) {
   router.read("GET /clients/:client/bookings", list)
   router.read("GET /clients/:client/bookings/:id", show)
   router.with(changes.limits_for_work, group => {
     group.read("POST /clients/:client/offers", make_offer)
+    group.read("POST /clients/:client/suggestions", suggest)
     group.write("POST /clients/:client/bookings", book)
     group.write("POST /clients/:client/bookings/:id/freeze", freeze)
     group.write("DELETE /clients/:client/bookings/:id", delete)
@@ -78,7 +81,8 @@ fn recipients_of(state: State, viewer: Viewer, id: Text) -> RecipientsView {
 const usual_priority = 3
 
 // RFC 3339 ends with 9999, and a clear time can be a month after the last booking.
-type SendTime = Timestamp where time.date(it.moment()).year < 9999, "must be before the year 9999"
+const end_of_bookings = Date { year: 9999, month: 1, day: 1 }.start_of_day()
+type SendTime = Timestamp where it.moment() < end_of_bookings, "must be before the year 9999"
 
 data Inquiry is Json { list: Text, send_at: SendTime, priority: Priority = usual_priority }
 data FullOfferView is Json { offer: format.Flat<OfferView>, recipients: SplitView }
@@ -109,6 +113,58 @@ fn make_offer(caller: SignedIn<Text>, request: Request, client: Str, inquiry: In
         offer: format.Flat(views.of_offer(before, after, "trial")),
         recipients: views.of_split(split),
       })
+    })
+  })
+}
+
+data Search is Json {
+  list: Text,
+  from: Timestamp,
+  before: Timestamp,
+  priority: Priority = usual_priority,
+  instead_of: Text? = none,
+}
+
+data SuggestionsView is Json { suggestions: List<SuggestionView> }
+
+fn Search.window(self) -> Window {
+  (from, before) = (@from.moment(), @before.moment())
+  if not (0s < before - from <= 24h * 31) {
+    fail error.with_field(
+      error.bad_request("must be later than from, by 31 days at most"),
+      "before",
+    )
+  }
+
+  Window { from, before: min(before, end_of_bookings) }
+}
+
+fn suggest(
+  caller: SignedIn<Text>,
+  request: Request,
+  client: Str,
+  search: Search,
+) -> SuggestionsView {
+  window = search.window()
+  changes.after_other_offers(caller, client, () => {
+    now = Clock.now()
+    database.read(request, state => {
+      var calendar = changes.load(state, access.viewer_for(state, caller, client), now)
+      found = {
+        if search.instead_of is some(id) {
+          if error.found(calendar.bookings.get(id)).status is :sent {
+            fail error.conflict("That mailing has been sent.", code: "sent")
+          }
+
+          calendar.remove(id)
+        }
+
+        offer.suggest(calendar, search.list, search.priority, window)
+      } catch Refusal(refusal) {
+        fail refused(refusal)
+      }
+
+      SuggestionsView { suggestions: found.map(it => views.of_suggestion(calendar, it)) }
     })
   })
 }

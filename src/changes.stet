@@ -54,7 +54,8 @@ fn in_turn<R: Any>(caller: SignedIn<Text>, client: Str, f: fn() -> R fails error
   in_line(caller, client, :changes, f)
 }
 
-// Offers save nothing, and wait only so that a client can't have many in memory at once.
+// Offers and suggestions save nothing, and wait only so that a client can't have many in memory at
+// once.
 pub fn after_other_offers<R: Any>(
   caller: SignedIn<Text>,
   client: Str,

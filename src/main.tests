@@ -4,15 +4,20 @@ import server/request_search
 import server/scenarios
 import server/two_worlds
 import ./scenes {
-  Office, add_planner, hours_body, log_in, march, open_office, sign_up, with_server,
+  Office, add_planner, hours_body, log_in, march, open_office, search, sign_up, with_server,
 }
 
-fn office_hours() -> Text { hours_body("mon tue wed thu fri", "09:00", "20:00") }
+fn office_hours() -> Text {
+  hours_body("mon tue wed thu fri sat sun", "09:00", "20:00", ["2027-04-13", "2027-04-14"])
+}
 
 fn set_up_customer(name: Str) -> Customer {
   office = open_office(name)
   _ = office.upload("{name}-a {name}-b")
-  _ = office.book(office.upload("{name}-b {name}-c"), march(10))
+  list = office.upload("{name}-b {name}-c")
+  booking = office.book(list, march(10)).text_at("id")
+  asked = search(list, march(10), march(11)).put("instead_of", booking)
+  expect office.red.post("{office.path}/suggestions", asked.finish()).status() == 200
   expect office.set_hours(office_hours()).status() == 200
   spare = add_planner(office.manager, office.path, "{name}-spare", "red")
   removal = office.manager.new_request("DELETE", "{office.path}/people/{name}-spare", "")
@@ -53,7 +58,10 @@ test "another client can't tell that there's a booking" with scenarios {
     expect root.put("{silk.path}/people/ann", `{"role":"manager"}`).status() == 200
     expect silk.set_hours(office_hours()).status() == 200
     _ = worlds.secretly(owner: root, outsiders: [ann], () => tea.book(tea.upload("a"), march(10)))
-    expect silk.book(silk.upload("a"), march(10)).int_at("included") == 1
+    list = silk.upload("a")
+    expect silk.suggest(search(list, march(10), march(11))).text_at("suggestions.0.send_at")
+      == march(10)
+    expect silk.book(list, march(10)).int_at("included") == 1
   })
 }
 

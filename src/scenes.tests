@@ -82,3 +82,12 @@ pub fn hours_body(days: Str, from: Str, before: Str, closed_dates: List<Text> = 
 }
 
 pub fn Office.set_hours(self, body: Str) -> Reply { @manager.put("{@path}/hours", body) }
+
+pub fn search(list: Str, from: Str, before: Str, priority: Int = 3) -> json.Writer {
+  json.object().put("list", list).put("from", from).put("before", before).put("priority", priority)
+}
+
+// Asks for the blue team.
+pub fn Office.suggest(self, take asked: json.Writer) -> Reply {
+  @blue.post("{@path}/suggestions", asked.finish())
+}

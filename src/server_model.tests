@@ -4,8 +4,8 @@ import json { Json }
 import time
 import server/scenarios { Reply, checkpoint, move_clock, power_loss, start }
 import ./inbox { Reason }
-import ./model { Entry, Model, Span, Step, WeeklyLimit }
-import ./scenes { Office, log_in, open_office, with_server }
+import ./model { Entry, Model, Span, Step, Suggested, WeeklyLimit }
+import ./scenes { Office, log_in, open_office, search, with_server }
 
 data Omitted is Json { id: Text, reason: Text, other_mailing_at: Moment?, full_week_from: Moment? }
 data Recipients is Json { included: List<Text>, omitted: List<Omitted> }
@@ -17,6 +17,16 @@ data Offer is Json {
   takes_from: List<Loss>,
   recipients: Recipients,
 }
+
+data Suggestion is Json {
+  send_at: Moment,
+  affected: Int,
+  included: Int,
+  omitted: Int,
+  takes_from: List<Loss>,
+}
+
+data Suggestions is Json { suggestions: List<Suggestion> }
 
 fn Omitted.as_reason(self) -> Reason {
   match (@reason[..], @other_mailing_at, @full_week_from) {
@@ -156,6 +166,27 @@ fn Trial.expect_same(self) {
   }
 }
 
+// Asks for better times for the last unsent booking, then moves it to the worst of them.
+fn Trial.move_last(edit self) {
+  i = @plain.entries.find_last_where(it => it.at > @plain.now) else return
+  held = copy @plain.entries[i]
+  (from, before) = (held.at - 24h, held.at + 24h)
+  list = @lists.get(held.list) else panic("it was booked")
+  asked = search(list, "{from}", "{before}", held.priority).put("instead_of", held.id)
+  found = json.decode<Suggestions>(@office.suggest(asked).body).suggestions.map(it => Suggested {
+    at: it.send_at,
+    affected: it.affected,
+    included: it.included,
+    omitted: it.omitted,
+    losses: it.takes_from.map(loss => (loss.booking, loss.recipients)).sorted(),
+  })
+
+  @take_step(:cancel(u8(i)))
+  wanted = Entry { id: "new", list: held.list, at: held.at, priority: held.priority }
+  expect found == @plain.suggestions(wanted, from, before)
+  if found.last() is some(worst) { @book(Entry { ..wanted, at: worst.at }) }
+}
+
 fn run(steps: [Step]) {
   with_server(() => {
     office = open_office("tea")
@@ -168,6 +199,8 @@ fn run(steps: [Step]) {
     }
 
     trial.catch_up()
+    trial.expect_same()
+    trial.move_last()
     trial.expect_same()
   })
 }

@@ -3,7 +3,7 @@ import json { Json }
 import time { Timestamp }
 import ./calendar { Booking, Calendar, Status }
 import ./hours { bangkok_offset }
-import ./offer { Offer }
+import ./offer { Loss, Offer, Suggestion }
 import ./outcome { Omission, Split }
 
 pub fn in_bangkok(moment: Moment) -> Text {
@@ -72,6 +72,14 @@ pub fn of_split(split: Split) -> SplitView {
 
 data LossView is Json { booking: Text, name: Text, recipients: Int }
 
+fn of_losses(calendar: Calendar, losses: [Loss]) -> List<LossView> {
+  losses.map(it => LossView {
+    booking: it.booking,
+    name: calendar.booking(it.booking).name,
+    recipients: it.recipients,
+  })
+}
+
 pub data OfferView is Json {
   is_clear: Bool,
   clear_time: Text,
@@ -89,10 +97,24 @@ pub fn of_offer(before: Calendar, after: Calendar, id: Str) -> OfferView {
     clear_time: in_bangkok(clear_time),
     included: booking.outcome.included(),
     omitted: booking.outcome.omitted(),
-    takes_from: losses.map(it => LossView {
-      booking: it.booking,
-      name: before.booking(it.booking).name,
-      recipients: it.recipients,
-    }),
+    takes_from: of_losses(before, losses),
+  }
+}
+
+pub data SuggestionView is Json {
+  send_at: Text,
+  affected: Int,
+  included: Int,
+  omitted: Int,
+  takes_from: List<LossView>,
+}
+
+pub fn of_suggestion(calendar: Calendar, suggestion: Suggestion) -> SuggestionView {
+  SuggestionView {
+    send_at: in_bangkok(suggestion.slot.send_at),
+    affected: suggestion.slot.affected,
+    included: suggestion.included,
+    omitted: suggestion.omitted,
+    takes_from: of_losses(calendar, suggestion.losses),
   }
 }
