@@ -116,9 +116,10 @@ pub spec fn Viewer.saved_booking(self, state: State, id: Text) -> Booking? {
   state.bookings.row((@reader.owner, id))?.read(@reader)
 }
 
-// The saved limits and bookings are that calendar's, and so are the lists that they use.
+// The saved limits, hours and bookings are that calendar's, and so are the lists that they use.
 pub spec fn Viewer.has_saved(self, state: State, calendar: Calendar) -> Bool {
   @saved_client(state)?.limits == calendar.limits
+    and @saved_client(state)?.hours == calendar.hours
     and (every id: Text { @saved_booking(state, id) == calendar.bookings.get(id) })
     and every _, it in calendar.bookings {
       @saved_list(state, it.mailing.list_id) == calendar.lists.get(it.mailing.list_id)

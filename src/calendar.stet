@@ -11,7 +11,7 @@ import ./inbox {
 import ./inboxes { have_gained, is_included }
 import ./outcome { Outcome }
 import ./people { People }
-import ./slots { Slot, Window }
+import ./slots { Slot, Window, is_shortlist, rules_out }
 
 // Each client's quotas. The last two bound the work of sharing out the recipients.
 const max_bookings = 10_000
@@ -126,7 +126,17 @@ pub fn Calendar.book(edit self, id: Str, name: Str, team: Text?, mailing: Mailin
       and (old self).is_clear(mailing.list_id, mailing.send_at) {
     @costs_nothing(old self, id)
   } by {
+    prove @is_booked_on(old self, id)
     @clear_booking_costs_nothing(old self, id)
+  }
+
+  // Whatever its priority, it affects as many people as had no room for it.
+  claim if succeeds and (old self).is_sound() {
+    @count_affected(old self, id, mailing.list_id)
+      == (old self).count_crowded(mailing.list_id, mailing.send_at)
+  } by {
+    prove @is_booked_on(old self, id)
+    @affects_the_crowded(old self, id, mailing.list_id)
   }
 
   size = (@lists.get(mailing.list_id) else fail Refusal.no_such_list).size()
@@ -171,7 +181,10 @@ pub fn Calendar.freeze(edit self, id: Str) {
 pub fn Calendar.remove(edit self, id: Str) {
   claim if (old self).is_sound() { @is_sound() }
   claim if succeeds {
-    not @bookings.has(id) and @limits == old @limits and @keeps_bookings(old self, except: id)
+    not @bookings.has(id)
+      and @limits == old @limits
+      and @hours == old @hours
+      and @keeps_bookings(old self, except: id)
   } else {
     identical(self, old self)
   }
@@ -190,7 +203,7 @@ pub fn Calendar.remove(edit self, id: Str) {
 // Fails with a FrozenConflict if only changing a frozen list could meet the new limits.
 pub fn Calendar.set_limits(edit self, limits: Limits) {
   claim if succeeds { @limits == limits and @is_shared_out() } else { identical(self, old self) }
-  claim @keeps_bookings(old self, except: none)
+  claim @hours == old @hours and @keeps_bookings(old self, except: none)
   claim if (old self).is_sound() { @is_sound() }
 
   var draft = Calendar { ..self, limits }
@@ -200,6 +213,17 @@ pub fn Calendar.set_limits(edit self, limits: Limits) {
 
 // Fails with a HoursConflict if an unsent booking would be outside them.
 pub fn Calendar.set_hours(edit self, hours: Hours) {
+  claim fails == any _, booking in old @bookings { is_left_outside(booking, hours) }
+
+  // Nobody's mail changes.
+  claim if succeeds {
+    @hours == hours and identical(self, Calendar { ..old self, hours: @hours })
+  } else {
+    identical(self, old self)
+  }
+
+  claim if (old self).is_sound() { @is_sound() }
+
   outside = @bookings.filter_map((id, it) => {
     if it.status is :sent or hours.has(it.mailing.send_at) { none } else { copy id }
   })

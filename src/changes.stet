@@ -162,6 +162,7 @@ fn Plan.save(self, edit state: State, viewer: Viewer) {
 // The plan's edits turn the saved rows into that calendar.
 spec fn Plan.leads_to(self, state: State, viewer: Viewer, calendar: Calendar) -> Bool {
   @client.limits == calendar.limits
+    and @client.hours == calendar.hours
     and (every id: Text {
       calendar.bookings.get(id)
         == if @removed.has(id) {

@@ -64,6 +64,7 @@ proof fn Calendar.inboxes_tell_if_clear(
 ) {
   require @is_ranking(ranking), @are_inboxes_of(found, list_id, ranking), at > @now
   claim all_have_room(found, @limits, at) == @is_clear(list_id, at)
+  claim found.count(it => not has_room(it.times, @limits, at)) == @count_crowded(list_id, at)
 
   audience = @lists.get(list_id) else return
   prove every position, person in audience.ids {

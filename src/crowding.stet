@@ -1,6 +1,6 @@
 // Counts the people who have no room for a mailing, at many times at once. Asking each inbox about
 // each quarter hour of a month would take minutes, so this asks when it's blocked.
-import ./inbox { Inbox, Limits, has_room }
+import ./inbox { Inbox, Limits, has_room, is_in_span }
 
 // For each of these times, how many of these people have no room then.
 pub fn count_blocked(inboxes: [Inbox], limits: Limits, times: [Moment]) -> List<Int> {
@@ -24,9 +24,29 @@ fn add_blocked(edit counts: List<Int>, inbox: Inbox, limits: Limits, times: [Mom
 
   // Spans overlap, so each one skips the times that an earlier one has counted.
   var counted = 0
-  for span in inbox.blocked_spans(limits).sorted_by(it => it.after) {
+  spans = inbox.blocked_spans(limits).sorted_by(it => it.after)
+  for done, span in spans {
+    invariant counts.size == times.size and 0 <= counted <= times.size
+    invariant every i, at in times {
+      counts[i] == (old counts)[i] + Int(any it in spans[..done] { is_in_span(at, it) })
+    }
+
+    invariant every i, at in times {
+      if any it in spans[..done] { is_in_span(at, it) } {
+        i < counted
+      } else {
+        i >= counted or every it in spans[done..] { at.micros() <= it.after }
+      }
+    }
+
     first = max(counted, times.partition_point(at => at.micros() <= span.after))
     counted = max(first, times.partition_point(at => at.micros() < span.before))
-    for i in first..counted { counts[i] += 1 }
+    spec before = counts
+    for i in first..counted {
+      invariant counts.size == times.size
+      invariant every j in 0..times.size { counts[j] == before[j] + Int(first <= j < i) }
+
+      counts[i] += 1
+    }
   }
 }

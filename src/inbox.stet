@@ -61,13 +61,30 @@ pub fn Inbox.blocked_spans(self, limits: Limits) -> List<Span> {
     has_room(@times, limits, at) == not any span in result { is_in_span(at, span) }
   }
 
-  @spans_near(1, limits.gap()) + @spans_near(limits.weekly_limit, week)
+  spans = @spans_near(1, limits.gap()) + @spans_near(limits.weekly_limit, week)
+  prove every at: Moment {
+    has_room(@times, limits, at) == not any span in spans { is_in_span(at, span) }
+  } by {
+    runs_tell_if_room(@times, limits, at)
+  }
+
+  spans
 }
 
 // For each run of `count` mailings, the times at which it and one more would fit in `length`.
 fn Inbox.spans_near(self, count: WeeklyLimit, length: Duration) -> List<Span> {
+  claim every at: Moment {
+    (any span in result { is_in_span(at, span) }) == joins_a_run(@times, count, length.micros(), at)
+  }
+
   var spans = List<Span>()
   for i in count - 1..@times.size {
+    invariant every at: Moment {
+      (any span in spans { is_in_span(at, span) }) == any j in count - 1..i {
+        fit_in(length.micros(), @times[j + 1 - count], @times[j], at)
+      }
+    }
+
     (first, last) = (@times[i + 1 - count], @times[i])
     if last - first < length {
       spans.push(Span {
@@ -172,6 +189,16 @@ pub spec fn is_in_span(time: Moment, span: Span) -> Bool {
   span.after < time.micros() < span.before
 }
 
+spec fn fit_in(length: Int, first: Moment, last: Moment, at: Moment) -> Bool {
+  max(last, at).micros() - min(first, at).micros() < length
+}
+
+// Some `count` neighbors and this time all fit in `length`.
+spec fn joins_a_run(times: [Moment], count: Int, length: Int, at: Moment) -> Bool {
+  count >= 1
+    and any j in count - 1..times.size { fit_in(length, times[j + 1 - count], times[j], at) }
+}
+
 pub spec fn count_in_week(times: [Moment], start: Moment) -> Int {
   times.count(time => is_in_week(time, start))
 }
@@ -274,4 +301,31 @@ proof fn full_week_has_a_run(times: [Moment], start: Moment, place: Int, limit: 
   // The week holds only times[low..high], so a run can be taken from there.
   prove low <= high
   prove count_in_week(times[..low], start) == 0 and count_in_week(times[high..], start) == 0
+}
+
+proof fn runs_tell_if_room(times: [Moment], limits: Limits, at: Moment) {
+  require is_in_order(times)
+  claim has_room(times, limits, at)
+    == not (joins_a_run(times, 1, limits.min_gap_minutes * 60 * 1_000_000, at)
+      or joins_a_run(times, limits.weekly_limit, week_micros, at))
+
+  limit = limits.weekly_limit
+  prove keeps_gap(times, limits, at)
+    == not joins_a_run(times, 1, limits.min_gap_minutes * 60 * 1_000_000, at)
+  prove every j in limit - 1..times.size {
+    if fit_in(week_micros, times[j + 1 - limit], times[j], at) { not has_room(times, limits, at) }
+  } by {
+    start = min(times[j + 1 - limit], at)
+    prove count_in_week(times[j + 1 - limit..j + 1], start) == limit
+    prove is_in_week(at, start) and count_in_week(times, start) >= limit
+  }
+
+  place = times.find_where(time => time > at) else times.size
+  prove every start: Moment {
+    if is_in_week(at, start) and count_in_week(times, start) >= limit {
+      joins_a_run(times, limit, week_micros, at)
+    }
+  } by {
+    full_week_has_a_run(times, start, place, limit)
+  }
 }

@@ -1,5 +1,6 @@
 // What a booking would cost, and when it would cost nothing.
 import ./calendar { Calendar, Mailing, Priority }
+import ./hours { is_inside }
 import ./outcome { Outcome }
 import ./slots { Slot, Window }
 
@@ -11,6 +12,7 @@ pub data Offer { clear_time: Moment, losses: List<Loss> }
 // `after` is the calendar `before`, once this mailing has been booked on it.
 pub fn compare(before: Calendar, after: Calendar, mailing: Mailing) -> Offer {
   claim before.is_clear(mailing.list_id, result.clear_time)
+  claim is_inside(before.hours, result.clear_time)
 
   Offer {
     clear_time: before.clear_time(mailing.list_id, mailing.send_at),

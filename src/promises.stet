@@ -3,7 +3,9 @@
 part of calendar
 
 // Every change to a calendar keeps this true.
-pub spec fn Calendar.is_sound(self) -> Bool { @keeps_limits() and @is_fair() and @has_no_ties() }
+pub spec fn Calendar.is_sound(self) -> Bool {
+  @keeps_limits() and @keeps_hours() and @is_fair() and @has_no_ties()
+}
 
 // What holds once the recipients have been shared out, whatever they were before.
 pub spec fn Calendar.is_shared_out(self) -> Bool {
@@ -51,6 +53,15 @@ pub spec fn Calendar.is_within_limits(self, id: Text, person: Text) -> Bool {
         count_in_week(@mail(@ids(), person), start) <= @limits.weekly_limit
       }
     }
+}
+
+// No unsent booking is outside the sending hours.
+pub spec fn Calendar.keeps_hours(self) -> Bool {
+  every _, booking in @bookings { not is_left_outside(booking, @hours) }
+}
+
+pub spec fn is_left_outside(booking: Booking, hours: Hours) -> Bool {
+  booking.status is not :sent and not is_inside(hours, booking.mailing.send_at)
 }
 
 // Whether `a` keeps a recipient that the two contest.
@@ -134,21 +145,43 @@ pub spec fn Calendar.costs_nothing(self, before: Calendar, new: Text) -> Bool {
   }
 }
 
+// The new booking leaves this person out, or has cost them a mailing that they had before.
+pub spec fn Calendar.affects(self, before: Calendar, new: Text, person: Text) -> Bool {
+  (@is_listed(new, person) and not @reaches(new, person))
+    or any id: Text { before.reaches(id, person) and not @reaches(id, person) }
+}
+
+// How many people on that list it affects.
+pub spec fn Calendar.count_affected(self, before: Calendar, new: Text, list_id: Text) -> Int {
+  audience = @lists.get(list_id) else return 0
+  audience.ids.count(person => @affects(before, new, person))
+}
+
+// How many people on that list have no room for a mailing at this time, beside every booking.
+pub spec fn Calendar.count_crowded(self, list_id: Text, at: Moment) -> Int {
+  audience = @lists.get(list_id) else return 0
+  audience.ids.count(person => not has_room(@mail(@ids(), person), @limits, at))
+}
+
 // All that differs from `before` is one new open booking, and who gets the other open ones.
 pub spec fn Calendar.has_added(self, before: Calendar, new: Text) -> Bool {
-  @limits == before.limits and identical(@lists, before.lists) and every id: Text {
-    match (before.bookings.get(id), @bookings.get(id)) {
-      (some(was), some(booking)) => id != new and is_kept(was, booking)
-      (none, some(booking)) => id == new and booking.status is :open
-      (was, none) => id != new and was is none
+  @limits == before.limits
+    and @hours == before.hours
+    and identical(@lists, before.lists)
+    and every id: Text {
+      match (before.bookings.get(id), @bookings.get(id)) {
+        (some(was), some(booking)) => id != new and is_kept(was, booking)
+        (none, some(booking)) => id == new and booking.status is :open
+        (was, none) => id != new and was is none
+      }
     }
-  }
 }
 
 // All that differs from `before` is who gets the open bookings.
 pub spec fn Calendar.is_reshared(self, before: Calendar) -> Bool {
   @now == before.now
     and @limits == before.limits
+    and @hours == before.hours
     and identical(@lists, before.lists)
     and every id: Text {
       match (before.bookings.get(id), @bookings.get(id)) {
@@ -179,7 +212,7 @@ pub spec fn is_kept(was: Booking, booking: Booking) -> Bool {
 
 // Since `before`, bookings have only been frozen, sent, or forgotten once they were long gone.
 pub spec fn Calendar.follows(self, before: Calendar) -> Bool {
-  @limits == before.limits and every id: Text {
+  @limits == before.limits and @hours == before.hours and every id: Text {
     match (before.bookings.get(id), @bookings.get(id)) {
       (some(was), some(booking)) => Int(booking.status) <= Int(was.status)
         and booking.mailing == was.mailing

@@ -1,13 +1,15 @@
-// Why booking at a clear time changes nobody else's recipients.
+// Why a booking affects just the people who had no room for it, and so nobody at a clear time.
 part of calendar
 
-// It's `before` with one more open booking, made at a clear time, and both are sound.
-spec fn Calendar.is_booked_clear(self, before: Calendar, new: Text) -> Bool {
-  booking = @bookings.get(new) else return false
-  @is_sound()
-    and before.is_sound()
-    and @has_added(before, new)
-    and before.is_clear(booking.mailing.list_id, booking.mailing.send_at)
+// It's `before` with one more open booking, and both are sound.
+spec fn Calendar.is_booked_on(self, before: Calendar, new: Text) -> Bool {
+  @is_sound() and before.is_sound() and @has_added(before, new)
+}
+
+// This person is on the new booking's list, and had no room for it.
+spec fn Calendar.crowds(self, before: Calendar, new: Text, person: Text) -> Bool {
+  @is_listed(new, person)
+    and not has_room(before.mail(before.ids(), person), @limits, @time_of(new))
 }
 
 proof fn Calendar.has_room_beside_rivals(self, id: Text, person: Text) {
@@ -54,7 +56,7 @@ spec fn Calendar.is_open(self, id: Text) -> Bool {
 // By induction on rank: the booking's old rivals reach the person as they did, and the new one fits
 // beside all of them.
 proof fn Calendar.keeps_recipient(self, before: Calendar, new: Text, id: Text, person: Text) {
-  require @is_booked_clear(before, new), id != new
+  require @is_booked_on(before, new), not @crowds(before, new, person), id != new
   claim @reaches(id, person) == before.reaches(id, person)
   decreases (
     if @is_open(id) { 6 - (@bookings.get(id)?.mailing.priority else 0) } else { 0 },
@@ -89,24 +91,77 @@ proof fn Calendar.keeps_recipient(self, before: Calendar, new: Text, id: Text, p
   }
 }
 
-proof fn Calendar.clear_booking_costs_nothing(self, before: Calendar, new: Text) {
-  require @is_booked_clear(before, new)
-  claim @costs_nothing(before, new)
+proof fn Calendar.spares_the_uncrowded(self, before: Calendar, new: Text, person: Text) {
+  require @is_booked_on(before, new), not @crowds(before, new, person)
+  claim every id: Text {
+    id == new or @reaches(id, person) == before.reaches(id, person)
+  }
+
+  claim @reaches(new, person) == @is_listed(new, person)
 
   prove every id: Text {
-    every person: Text {
-      id == new or @reaches(id, person) == before.reaches(id, person)
-    }
+    id == new or @reaches(id, person) == before.reaches(id, person)
   } by {
     if id != new { @keeps_recipient(before, new, id, person) }
   }
 
   @knows_rivals(new)
   before.has_each_id_once()
-  prove every person: Text {
-    if @is_listed(new, person) { @reaches(new, person) }
+  prove @is_open(new)
+  @reaches_if_room(new, person)
+  less_mail(self, @rivals(new), before, before.ids(), person, @time_of(new))
+}
+
+proof fn Calendar.clear_booking_costs_nothing(self, before: Calendar, new: Text) {
+  require @is_booked_on(before, new)
+  require @bookings.get(new) is some(it) and before.is_clear(it.mailing.list_id, it.mailing.send_at)
+  claim @costs_nothing(before, new)
+
+  prove every id: Text {
+    every person: Text {
+      @reaches(id, person)
+        == if id == new { @is_listed(id, person) } else { before.reaches(id, person) }
+    }
   } by {
-    @reaches_if_room(new, person)
-    less_mail(self, @rivals(new), before, before.ids(), person, @time_of(new))
+    @spares_the_uncrowded(before, new, person)
   }
+}
+
+// Someone who gets the new mailing and all their old ones is within the limits, so they had room.
+proof fn Calendar.unaffected_had_room(self, before: Calendar, new: Text, person: Text) {
+  require @is_booked_on(before, new), @reaches(new, person), not @affects(before, new, person)
+  claim has_room(before.mail(before.ids(), person), @limits, @time_of(new))
+
+  (others, at) = (before.ids(), @time_of(new))
+  @has_each_id_once()
+  before.has_each_id_once()
+  prove @is_within_limits(new, person)
+  @mail_with_one_more(others, new, person)
+  @mail_is_from_bookings(others, person)
+  less_mail(self, others + [new], self, @ids(), person, at)
+  prove has_room(@mail(others, person), @limits, at)
+  less_mail(before, others, self, others, person, at)
+}
+
+proof fn Calendar.affects_the_crowded(self, before: Calendar, new: Text, list_id: Text) {
+  require @is_booked_on(before, new), @bookings.get(new)?.mailing.list_id == list_id
+  claim @count_affected(before, new, list_id) == before.count_crowded(list_id, @time_of(new))
+
+  prove every person: Text {
+    @affects(before, new, person) == @crowds(before, new, person)
+  } by {
+    if not @crowds(before, new, person) {
+      @spares_the_uncrowded(before, new, person)
+    } else if not @affects(before, new, person) {
+      @unaffected_had_room(before, new, person)
+    }
+  }
+
+  audience = @lists.get(list_id) else return
+  prove every person in audience.ids { @is_listed(new, person) }
+  count_same(
+    audience.ids,
+    person => @affects(before, new, person),
+    person => not has_room(before.mail(before.ids(), person), before.limits, @time_of(new)),
+  )
 }
