@@ -1,5 +1,11 @@
 // One client's bookings, and who gets each. Nothing here uses the store or the clock.
-part best_times, clear_time, promises, proofs/allocation, proofs/carrying, proofs/clear_booking
+part best_times
+part clear_time
+part forecast
+part promises
+part proofs/allocation
+part proofs/carrying
+part proofs/clear_booking
 
 import ./audience { Audience }
 import ./crowding

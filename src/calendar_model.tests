@@ -124,9 +124,9 @@ test "a crowded calendar's suggestions agree with booking each time on a plain m
   found = offer.suggest(calendar, list, priority, window).map(it => Suggested {
     at: it.slot.send_at,
     affected: it.slot.affected,
-    included: it.included,
-    omitted: it.omitted,
-    losses: it.losses.map(loss => (loss.booking, loss.recipients)).sorted(),
+    included: it.forecast.included,
+    omitted: it.forecast.omitted,
+    losses: it.forecast.losses.map(loss => (loss.booking, loss.recipients)).sorted(),
   })
 
   wanted = Entry { id: "new", list, at: plain.now, priority }

@@ -1,9 +1,9 @@
 // How bookings and their recipients look in JSON.
 import json { Json }
 import time { Timestamp }
-import ./calendar { Booking, Calendar, Status }
+import ./calendar { Booking, Calendar, Loss, Status }
 import ./hours { bangkok_offset }
-import ./offer { Loss, Offer, Suggestion }
+import ./offer { Offer, Suggestion }
 import ./outcome { Omission, Split }
 
 pub fn in_bangkok(moment: Moment) -> Text {
@@ -113,8 +113,8 @@ pub fn of_suggestion(calendar: Calendar, suggestion: Suggestion) -> SuggestionVi
   SuggestionView {
     send_at: in_bangkok(suggestion.slot.send_at),
     affected: suggestion.slot.affected,
-    included: suggestion.included,
-    omitted: suggestion.omitted,
-    takes_from: of_losses(calendar, suggestion.losses),
+    included: suggestion.forecast.included,
+    omitted: suggestion.forecast.omitted,
+    takes_from: of_losses(calendar, suggestion.forecast.losses),
   }
 }
