@@ -5,9 +5,9 @@ part forecast
 part promises
 part proofs/allocation
 part proofs/carrying
-part proofs/clear_booking
+part proofs/clear_booking, proofs/forecasting
 
-import ./audience { Audience }
+import ./audience { Audience, Identifier }
 import ./crowding
 import ./hours { Hours, is_inside }
 import ./inbox {
@@ -127,6 +127,7 @@ pub fn Calendar.book(edit self, id: Str, name: Str, team: Text?, mailing: Mailin
   }
 
   claim if (old self).is_sound() { @is_sound() }
+  claim if succeeds and (old self).is_sound() { @is_next(old self, id, mailing) }
   claim if succeeds
       and (old self).is_sound()
       and (old self).is_clear(mailing.list_id, mailing.send_at) {

@@ -28,6 +28,13 @@ pub fn suggest(
   priority: Priority,
   window: Window,
 ) -> List<Suggestion> {
+  claim if succeeds {
+    every it in result {
+      it.slot.affected == calendar.count_crowded(list_id, it.slot.send_at)
+        and calendar.foretells(it.forecast, Mailing { list_id, send_at: it.slot.send_at, priority })
+    }
+  }
+
   best = calendar.best_times(list_id, window)
   forecasts = calendar.forecasts(list_id, priority, best.map(it => it.send_at))
   List.filled_by(best.size, i => Suggestion { slot: best[i], forecast: forecasts[i] })

@@ -148,7 +148,56 @@ pub spec fn Calendar.costs_nothing(self, before: Calendar, new: Text) -> Bool {
 // The new booking leaves this person out, or has cost them a mailing that they had before.
 pub spec fn Calendar.affects(self, before: Calendar, new: Text, person: Text) -> Bool {
   (@is_listed(new, person) and not @reaches(new, person))
-    or any id: Text { before.reaches(id, person) and not @reaches(id, person) }
+    or any id: Text { @has_lost(before, id, person) }
+}
+
+pub spec fn Calendar.has_lost(self, before: Calendar, id: Text, person: Text) -> Bool {
+  before.reaches(id, person) and not @reaches(id, person)
+}
+
+pub spec fn Calendar.count_lost(self, before: Calendar, id: Text, people: [Identifier]) -> Int {
+  people.count(person => @has_lost(before, id, person))
+}
+
+// Booking this mailing, under any id and name, does what the forecast says.
+pub spec fn Calendar.foretells(self, forecast: Forecast, mailing: Mailing) -> Bool {
+  every after: Calendar {
+    every new: Text {
+      if after.is_next(self, new, mailing) { after.bears_out(forecast, self, new, mailing.list_id) }
+    }
+  }
+}
+
+// The forecast has the number on that list whom the new booking includes and leaves out, and each
+// booking that has lost any of them, with how many.
+pub spec fn Calendar.bears_out(
+  self,
+  forecast: Forecast,
+  before: Calendar,
+  new: Text,
+  list_id: Text,
+) -> Bool {
+  audience = @lists.get(list_id) else return false
+  forecast.included == audience.ids.count(person => @reaches(new, person))
+    and forecast.omitted == audience.ids.count(person => not @reaches(new, person))
+    and (every loss in forecast.losses {
+      loss.recipients > 0 and loss.recipients == @count_lost(before, loss.booking, audience.ids)
+    })
+    and every id: Text {
+      @count_lost(before, id, audience.ids) == 0
+        or any loss in forecast.losses { loss.booking == id }
+    }
+}
+
+// It's what booking this mailing makes of the sound calendar `before`, as `book` claims.
+pub spec fn Calendar.is_next(self, before: Calendar, new: Text, mailing: Mailing) -> Bool {
+  booking = @bookings.get(new) else return false
+  @is_sound()
+    and before.is_sound()
+    and @has_added(before, new)
+    and @now == before.now
+    and booking.mailing == mailing
+    and every _, earlier in before.bookings { earlier.number < booking.number }
 }
 
 // How many people on that list it affects.
