@@ -1,5 +1,6 @@
 #!/usr/bin/env python3
 """Fills one client's quotas on the built server, and prints how long each route then takes.
+It also times suggestions for 200,000 subscribers and 24 bookings.
 
 Usage: slow/full_quota.py PROGRAM [PORT]
 """
@@ -7,6 +8,7 @@ import datetime
 import hashlib
 import json
 import os
+import random
 import subprocess
 import sys
 import tempfile
@@ -54,9 +56,26 @@ def mailing(list_id, days, **more):
     return {"list": list_id, "send_at": (first + datetime.timedelta(days)).isoformat(), **more}
 
 
+def suggest(label, client, list_id, days, **more):
+    """Asks about a window in which no time is clear."""
+    window = {"from": mailing(list_id, 0)["send_at"], "before": mailing(list_id, days)["send_at"]}
+    found = call(label, "POST", f"{client}/suggestions", {"list": list_id, **window, **more})["suggestions"]
+    assert len(found) == 5 and all(it["affected"] > 0 for it in found), found
+
+
+def suggest_on_a_busy_month():
+    client = "/clients/" + call("add a client", "POST", "/clients", {"name": "Silk"}, 201)["id"]
+    everyone = [hashlib.sha256(b"%d" % i).hexdigest() for i in range(200_000)]
+    rng = random.Random(1)
+    for n in range(24):
+        ids = everyone if n == 23 else rng.sample(everyone, 190_000)
+        list_id = call("upload", "POST", f"{client}/lists", {"name": "L", "recipients": ids}, 201)["id"]
+        body = mailing(list_id, n * 1.3, name="Sale", priority=1 + n % 4, accept_reduced=True)
+        call("book", "POST", f"{client}/bookings", body, 201)
+    suggest("suggest, 24 bookings", client, list_id, 31, priority=5)
+
+
 def fill_and_use():
-    global token
-    token = call("log in", "POST", "/login", ADMIN)["token"]
     client = "/clients/" + call("add a client", "POST", "/clients", {"name": "Tea"}, 201)["id"]
 
     # Each list shares a fifth of its people with the next.
@@ -78,6 +97,12 @@ def fill_and_use():
     call("book", "POST", f"{client}/bookings", booking(BOOKINGS), 409)
 
     call("set limits", "PUT", f"{client}/limits", {"min_gap_minutes": 44_640, "weekly_limit": 1})
+    first_day = datetime.date(3000, 1, 1)
+    closed = [str(first_day + datetime.timedelta(n)) for n in range(400)]
+    days = ["mon", "tue", "wed", "thu", "fri", "sat", "sun"]
+    hours = {"days": days, "from": "00:00", "before": "24:00", "closed_dates": closed}
+    call("set hours", "PUT", f"{client}/hours", hours)
+    suggest("suggest", client, lists[0], 31, priority=5, instead_of=last.rpartition("/")[2])
     call("freeze", "POST", f"{last}/freeze", {})
     split = call("recipients", "GET", f"{last}/recipients")
     assert len(set(split["included"] + [it["id"] for it in split["omitted"]])) == LIST_SIZE
@@ -88,6 +113,7 @@ def fill_and_use():
 with tempfile.TemporaryDirectory() as folder:
     server = start(folder)
     try:
+        token = call("log in", "POST", "/login", ADMIN)["token"]
         client, calendar = fill_and_use()
         with open(f"/proc/{server.pid}/status") as status_file:
             print(*(line for line in status_file if line.startswith("VmHWM")), end="")
@@ -95,6 +121,7 @@ with tempfile.TemporaryDirectory() as folder:
         server.wait()
         server = start(folder)
         assert call("calendar", "GET", f"{client}/bookings") == calendar
+        suggest_on_a_busy_month()
     finally:
         server.kill()
         for label, seconds in slowest.items():

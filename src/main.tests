@@ -13,12 +13,16 @@ fn office_hours() -> Text {
 
 fn set_up_customer(name: Str) -> Customer {
   office = open_office(name)
+  for day in "mon tue wed thu fri sat sun".words() {
+    expect office.set_hours(hours_body(day, "09:00", "20:00")).status() == 200
+  }
+
+  expect office.set_hours(office_hours()).status() == 200
   _ = office.upload("{name}-a {name}-b")
   list = office.upload("{name}-b {name}-c")
   booking = office.book(list, march(10)).text_at("id")
   asked = search(list, march(10), march(11)).put("instead_of", booking)
   expect office.red.post("{office.path}/suggestions", asked.finish()).status() == 200
-  expect office.set_hours(office_hours()).status() == 200
   spare = add_planner(office.manager, office.path, "{name}-spare", "red")
   removal = office.manager.new_request("DELETE", "{office.path}/people/{name}-spare", "")
   Customer {
