@@ -26,11 +26,11 @@ fn add_blocked(edit counts: List<Int>, inbox: Inbox, limits: Limits, times: [Mom
   var counted = 0
   spans = inbox.blocked_spans(limits).sorted_by(it => it.after)
   for done, span in spans {
-    invariant counts.size == times.size and 0 <= counted <= times.size
     invariant every i, at in times {
       counts[i] == (old counts)[i] + Int(any it in spans[..done] { is_in_span(at, it) })
     }
 
+    // A time that's skipped has been counted, or is in none of the spans to come.
     invariant every i, at in times {
       if any it in spans[..done] { is_in_span(at, it) } {
         i < counted
@@ -43,7 +43,6 @@ fn add_blocked(edit counts: List<Int>, inbox: Inbox, limits: Limits, times: [Mom
     counted = max(first, times.partition_point(at => at.micros() < span.before))
     spec before = counts
     for i in first..counted {
-      invariant counts.size == times.size
       invariant every j in 0..times.size { counts[j] == before[j] + Int(first <= j < i) }
 
       counts[i] += 1

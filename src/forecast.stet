@@ -90,11 +90,6 @@ fn add_turns(edit turns: List<List<Turn>>, on_list: [u32], outcome: Outcome, pla
   }
 
   for position, person in on_list {
-    invariant turns.size == (old turns).size
-    invariant every n in 0..turns.size {
-      has_added_turn(turns[n], (old turns)[n], n, on_list[..position], outcome, place)
-    }
-
     if person < turns.size {
       turns[person].push(Turn { place, is_included: outcome.includes(position) })
     }
@@ -175,7 +170,6 @@ fn Calendar.take_turns(
     }
 
     at = send_times[turn.place]
-    prove every place in next..turn.place { not @is_listed(behind[place], person) }
     proof @skips_unlisted(start, behind, next, turn.place, person)
     proof inbox.order_is_ignored(
       mail.times,

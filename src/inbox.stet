@@ -79,12 +79,6 @@ fn Inbox.spans_near(self, count: WeeklyLimit, length: Duration) -> List<Span> {
 
   var spans = List<Span>()
   for i in count - 1..@times.size {
-    invariant every at: Moment {
-      (any span in spans { is_in_span(at, span) }) == any j in count - 1..i {
-        fit_in(length.micros(), @times[j + 1 - count], @times[j], at)
-      }
-    }
-
     (first, last) = (@times[i + 1 - count], @times[i])
     if last - first < length {
       spans.push(Span {
@@ -146,6 +140,8 @@ pub fn first_clear_time(
       spec entered = at
       loop {
         invariant at >= entered and is_inside(hours, at)
+
+        // No time so far would have done.
         invariant is_blocked(inboxes, limits, hours, earliest, at)
 
         reason = inbox.obstacle(limits, at) else break
@@ -310,8 +306,6 @@ proof fn runs_tell_if_room(times: [Moment], limits: Limits, at: Moment) {
       or joins_a_run(times, limits.weekly_limit, week_micros, at))
 
   limit = limits.weekly_limit
-  prove keeps_gap(times, limits, at)
-    == not joins_a_run(times, 1, limits.min_gap_minutes * 60 * 1_000_000, at)
   prove every j in limit - 1..times.size {
     if fit_in(week_micros, times[j + 1 - limit], times[j], at) { not has_room(times, limits, at) }
   } by {

@@ -15,7 +15,6 @@ pub fn Window.times(self, hours: Hours, now: Moment) -> List<Moment> {
 
   var times = List<Moment>()
   for n in next_quarter(@from)..next_quarter(@before) {
-    invariant times.is_sorted()
     invariant every at: Moment {
       times.has(at) == (@considers(at, hours, now) and at.micros() < n * quarter_micros)
     }

@@ -107,7 +107,6 @@ proof fn Calendar.spares_the_uncrowded(self, before: Calendar, new: Text, person
 
   @knows_rivals(new)
   before.has_each_id_once()
-  prove @is_open(new)
   @reaches_if_room(new, person)
   less_mail(self, @rivals(new), before, before.ids(), person, @time_of(new))
 }
@@ -158,7 +157,6 @@ proof fn Calendar.affects_the_crowded(self, before: Calendar, new: Text, list_id
   }
 
   audience = @lists.get(list_id) else return
-  prove every person in audience.ids { @is_listed(new, person) }
   count_same(
     audience.ids,
     person => @affects(before, new, person),

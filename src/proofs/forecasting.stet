@@ -138,14 +138,6 @@ proof fn Calendar.one_more_turn(
     u16(place),
   )
   claim @are_turns_of(turns, among[..place + 1], people.ids[n])
-
-  (id, person) = (among[place], people.ids[n])
-  prove turns
-    == if @is_listed(id, person) {
-      before + [Turn { place: u16(place), is_included: @reaches(id, person) }]
-    } else {
-      before
-    }
 }
 
 proof fn Calendar.skips_unlisted(
@@ -175,8 +167,6 @@ proof fn Calendar.reaches_in_turn(self, ranking: [Text], i: Int, person: Text) {
   @reaches_if_room(id, person)
   prove every rival in @rivals(id) {
     if is_near(@time_of(rival), @time_of(id), @limits) { earlier.has(rival) }
-  } by {
-    prove @is_ahead(rival, id)
   }
 
   less_mail(self, earlier, self, @rivals(id), person, @time_of(id))
@@ -222,8 +212,6 @@ proof fn Calendar.keeps_those_ahead(
   }
 
   prove @reaches(id, person) == before.reaches(id, person) and @time_of(id) == before.time_of(id)
-  prove ahead[..done] == ahead[..i] + [id]
-  @mail_with_one_more(ahead[..i], id, person)
   before.mail_with_one_more(ahead[..i], id, person)
 }
 
@@ -240,10 +228,7 @@ proof fn Calendar.admits_the_new(
   claim @mail(ahead + [new], person) == before.mail_with(ahead, @time_of(new), person)
 
   @keeps_those_ahead(before, ahead, new, behind, ahead.size, person)
-  prove (ahead + [new] + behind)[..ahead.size] == ahead
-    and (ahead + [new] + behind)[ahead.size] == new
   @reaches_in_turn(ahead + [new] + behind, ahead.size, person)
-  @mail_with_one_more(ahead, new, person)
 }
 
 proof fn Calendar.replays_those_behind(
@@ -267,7 +252,6 @@ proof fn Calendar.replays_those_behind(
 
   if done == 0 {
     @admits_the_new(before, ahead, new, behind, person)
-    prove ahead + [new] + behind[..0] == ahead + [new]
     return
   }
 
@@ -279,7 +263,6 @@ proof fn Calendar.replays_those_behind(
     and @time_of(id) == before.time_of(id)
     and @is_listed(id, person) == before.is_listed(id, person)
   @reaches_in_turn(ranking, ahead.size + done, person)
-  prove ahead + [new] + behind[..done] == earlier + [id]
   @mail_with_one_more(earlier, id, person)
 }
 
