@@ -133,16 +133,15 @@ pub fn Calendar.book(edit self, id: Str, name: Str, team: Text?, mailing: Mailin
       and (old self).is_clear(mailing.list_id, mailing.send_at) {
     @costs_nothing(old self, id)
   } by {
-    prove @is_booked_on(old self, id)
     @clear_booking_costs_nothing(old self, id)
   }
 
-  // Whatever its priority, it affects as many people as had no room for it.
+  // Whatever its priority, it affects as many people as had no room for it, all on its list.
   claim if succeeds and (old self).is_sound() {
     @count_affected(old self, id, mailing.list_id)
-      == (old self).count_crowded(mailing.list_id, mailing.send_at)
+        == (old self).count_crowded(mailing.list_id, mailing.send_at)
+      and every person: Text { @is_listed(id, person) or not @affects(old self, id, person) }
   } by {
-    prove @is_booked_on(old self, id)
     @affects_the_crowded(old self, id, mailing.list_id)
   }
 
@@ -158,6 +157,9 @@ pub fn Calendar.book(edit self, id: Str, name: Str, team: Text?, mailing: Mailin
   outcome = Frozen.of(Outcome.of([]))  // until it's allocated
   @bookings[id] = Booking { name, team, mailing, number, status: :open, outcome }
   @reallocate()
+  prove @has_added(old self, id)
+  prove if (old self).is_sound() { @keeps_hours() }
+  prove if (old self).is_sound() { @has_no_ties() }
 }
 
 fn Calendar.has_room(self, size: Size) -> Bool {

@@ -145,6 +145,7 @@ proof fn Calendar.unaffected_had_room(self, before: Calendar, new: Text, person:
 proof fn Calendar.affects_the_crowded(self, before: Calendar, new: Text, list_id: Text) {
   require @is_booked_on(before, new), @bookings.get(new)?.mailing.list_id == list_id
   claim @count_affected(before, new, list_id) == before.count_crowded(list_id, @time_of(new))
+  claim every person: Text { @is_listed(new, person) or not @affects(before, new, person) }
 
   prove every person: Text {
     @affects(before, new, person) == @crowds(before, new, person)
