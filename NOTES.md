@@ -1,9 +1,13 @@
 # Notes
 
 ## Open questions about the spec
-- **Should a full calendar get suggestions?** Taken as no. None of them could be booked, so the request
-  gets 409 `quota`, as an offer does, unless `instead_of` makes room.
-- **Do repeats count toward the 400 closed dates?** Taken as yes, as they do in an uploaded list.
+- **May a move change a frozen list?** Taken as no. Booking it again could, but rule 4 outranks that, so
+  it moves with the recipients and reasons that it froze with. If a new booking at that time would leave
+  out anyone whom it includes, it gets 409 `frozen_conflict`, even with `accept_reduced`.
+- **May a frozen booking move in on an open one of equal or higher priority, and take its recipients?**
+  Taken as no, since canceling and booking again couldn't. That's a `frozen_conflict` too.
+- **Does a list that was frozen with people left out need `accept_reduced` to move?** Taken as yes, even
+  to a clear time, since they're still left out.
 
 ## Rules that must always hold
 1. Nobody gets more than the weekly limit in any rolling week, whether the other mailings come
@@ -19,6 +23,9 @@
    together.
 9. Booking a suggested time on the same calendar does just what the suggestion said, and no time
    considered that day affects fewer people.
+10. A move happens whole or not at all. A refused one changes nothing, and no booking is ever lost or
+    held twice.
+11. Only a booking's own team or a manager moves it.
 
 ## Other rules
 - Limits don't reach across clients: the same identifier at two clients is two people. A client has one
@@ -30,28 +37,35 @@
   never stop a change of limits or of hours.
 - A week is any 168 hours. Mailings exactly a week apart don't share one, and mailings exactly the gap
   apart are allowed.
-- At equal priority, the booking that was made first keeps the recipient.
-- An open booking's recipients can shrink or grow with any booking, cancellation or change of limits,
-  even if it was booked whole. A frozen one gains nobody either, and keeps the reasons that it froze with,
-  even if the mailing that one names is canceled.
-- A booking that loses nobody itself is accepted even if it takes recipients from lower priorities.
+- At equal priority, the booking that was made or last moved first keeps the recipient.
+- An open booking's recipients can shrink or grow with any booking, move, cancellation or change of
+  limits, even if it was booked whole. A frozen one gains nobody either, and keeps the reasons that it
+  froze with, even if it's moved, or the mailing that one names is moved or canceled.
+- A booking or a move that loses nobody itself is accepted even if it takes recipients from lower
+  priorities.
 - The clear time is the earliest one inside the hours, from the time asked for, and needn't be a quarter
   hour. Neither an offer nor a suggestion reserves anything.
 - A time that has passed gets `in_the_past`, even if it's outside the hours. A future one that's outside
   gets `outside_hours`, even if the calendar is full.
+- A full calendar's suggestions get 409 `quota`, as an offer does, unless `instead_of` makes room.
+- Repeats count toward the 400 closed dates, as they do in an uploaded list.
 - `instead_of` may name any team's booking, frozen or not. A sent one is refused however old it is.
-- If both limits leave someone out, the reason is the gap. That's judged at each booking, cancellation
-  and change of limits, against the mailings that come first then. If a lower priority that's too close
-  freezes or goes afterward, a weekly reason stays, and is still true, until the next of those changes.
-- A booking counts as sent from its sending time on, and can't be canceled after that. A frozen one can
-  be canceled before then, so its team must also stop the mailing. Nothing can be unfrozen.
+- If both limits leave someone out, the reason is the gap. That's judged at each booking, move,
+  cancellation and change of limits, against the mailings that come first then. If a lower priority
+  that's too close freezes or goes afterward, a weekly reason stays, and is still true, until the next of
+  those changes.
+- A booking counts as sent from its sending time on, and can't be canceled or moved after that, even to
+  the time that it has. A frozen one can be before then, so its team must also stop or move the mailing.
+  Nothing can be unfrozen.
 - That a booking is sent is saved with the client's next calendar change, or when an open booking's
   recipients are fetched after its time. Setting the machine's clock back undoes only what isn't saved.
   If the server can't save, that fetch fails, so freeze ahead of time what mustn't be late.
 - A client's changes run one at a time, in order, and so do its offers and suggestions, in a line of
   their own. Each may take two minutes, with its wait. Fetching recipients waits, with the changes, only
   if it has to save.
-- To move a booking or change its priority, cancel it and book again. To change a list, upload a new one.
+- A refused move's offer compares it with the calendar as if the booking had been canceled, so its
+  `takes_from` can name a booking that would only have gained those people by that.
+- To change a booking's priority, cancel it and book again. To change a list, upload a new one.
 - A sending time has to be in the future, and before the year 9999. No later time is suggested.
 - A sent booking holds its list for 31 days, so a client that uploads 250,000 people afresh for each
   mailing gets 20 mailings in that time. One planner can use up a client's quotas that way, and no
