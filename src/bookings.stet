@@ -152,10 +152,7 @@ fn suggest(
       var calendar = changes.load(state, access.viewer_for(state, caller, client), now)
       found = {
         if search.instead_of is some(id) {
-          if error.found(calendar.bookings.get(id)).status is :sent {
-            fail error.conflict("That mailing has been sent.", code: "sent")
-          }
-
+          if error.found(calendar.bookings.get(id)).status is :sent { fail refused(:sent) }
           calendar.remove(id)
         }
 
@@ -234,6 +231,13 @@ fn refused(refusal: Refusal) -> error.Error {
       error.conflict(
         "A sent mailing is kept for 31 days, to count toward the limits.",
         code: "sent",
+      )
+    }
+    :sent => error.conflict("That mailing has been sent.", code: "sent")
+    :frozen => {
+      error.conflict(
+        "Its list is frozen, and would lose recipients. Move it to a clear time, or cancel it.",
+        code: "frozen_conflict",
       )
     }
   }

@@ -33,7 +33,7 @@ pub type Status = sent | frozen | open
 // What a team asks for.
 pub data Mailing { list_id: Text, send_at: Moment, priority: Priority }
 
-// `team` is none if a manager booked it. `number` is higher for later bookings.
+// `team` is none if a manager booked it. `number` is higher if it was booked or moved later.
 pub data Booking {
   name: Text,
   team: Text?,
@@ -56,7 +56,7 @@ pub fn Booking.place(self) -> (Moment, Int) { (@mailing.send_at, @number) }
 // Of two bookings that contest a recipient, the one with the lower rank keeps them.
 fn Booking.rank(self) -> (Int, Int, Int) { (Int(@status), -@mailing.priority, @number) }
 
-pub type Refusal = no_such_list | in_the_past | over_quota | still_counts
+pub type Refusal = no_such_list | in_the_past | over_quota | still_counts | sent | frozen
 
 // The time that was asked for is outside the sending hours.
 pub data OutsideHours { clear_time: Moment }
@@ -66,6 +66,9 @@ pub data FrozenConflict { booking: Text }
 
 // These bookings are unsent, and outside the hours. They're in the calendar's order.
 pub data HoursConflict { bookings: List<Text> }
+
+// A move would leave someone out. `trial` is the calendar that shows who.
+pub data Reduced { trial: Calendar }
 
 pub type Calendar {
   pub readonly now: Moment,
@@ -153,13 +156,20 @@ pub fn Calendar.book(edit self, id: Str, name: Str, team: Text?, mailing: Mailin
 
   if not @has_room(size) { fail Refusal.over_quota }
 
+  @put_last(id, name, team, mailing)
+  prove @has_added(old self, id)
+  prove if (old self).is_sound() { @keeps_hours() }
+  prove if (old self).is_sound() { @has_no_ties() }
+}
+
+// Makes this the newest open booking, in place of any that has its id.
+fn Calendar.put_last(edit self, id: Str, name: Str, team: Text?, mailing: Mailing) {
+  require mailing.send_at > @now
+
   number = (@bookings.map((_, it) => it.number).max() else 0) + 1
   outcome = Frozen.of(Outcome.of([]))  // until it's allocated
   @bookings[id] = Booking { name, team, mailing, number, status: :open, outcome }
   @reallocate()
-  prove @has_added(old self, id)
-  prove if (old self).is_sound() { @keeps_hours() }
-  prove if (old self).is_sound() { @has_no_ties() }
 }
 
 fn Calendar.has_room(self, size: Size) -> Bool {
@@ -207,6 +217,39 @@ pub fn Calendar.remove(edit self, id: Str) {
   @bookings.swap_remove(id)
   if not is_sent { @reallocate() }
   prove if is_sent and (old self).is_sound() { @is_sound() } by { @stays_sound(old self) }
+}
+
+// The calendar as it would be if that unsent booking were canceled.
+pub fn Calendar.without(self, id: Str) -> Calendar {
+  var rest = copy self
+  rest.remove(id) catch _ { panic("an unsent booking can be canceled") }
+  rest
+}
+
+// It's as if the booking were canceled and booked again, but it needs no room in the quotas. A
+// frozen list never changes, so it goes only where booking again would keep everyone that it
+// includes.
+pub fn Calendar.move(edit self, id: Str, send_at: Moment, accept_reduced: Bool) {
+  was = copy @booking(id)
+  if was.status is :sent { fail Refusal.sent }
+  if send_at == was.mailing.send_at { return }
+  if send_at <= @now { fail Refusal.in_the_past }
+  if not @hours.has(send_at) {
+    fail OutsideHours { clear_time: @without(id).clear_time(was.mailing.list_id, send_at) }
+  }
+
+  var trial = copy self
+  trial.put_last(id, was.name, was.team, Mailing { ..was.mailing, send_at })
+  is_frozen = was.status is :frozen
+  breaks_freeze = is_frozen and was.outcome.count_lost(trial.booking(id).outcome) > 0
+  if is_frozen and not breaks_freeze {
+    trial.bookings[id] = Booking { ..trial.booking(id), status: :frozen, outcome: was.outcome }
+    trial.reallocate()
+  }
+
+  if trial.booking(id).outcome.omitted() > 0 and not accept_reduced { fail Reduced { trial } }
+  if breaks_freeze { fail Refusal.frozen }
+  self = trial
 }
 
 // Fails with a FrozenConflict if only changing a frozen list could meet the new limits.

@@ -98,6 +98,67 @@ test "canceling a booking gives its recipients back" {
   expect calendar.gets("second") == "ab"
 }
 
+test "a moved booking frees its old time, and comes last at its priority" {
+  var calendar = calendar_of(2, 5, ["ab", "a", "b"])
+  calendar.add("moved", "ab", 10)
+  calendar.add("left", "a", 10)
+  calendar.add("joined", "b", 20)
+  expect calendar.move("moved", day(20), false) fails Reduced { .. }
+  expect ["moved", "left", "joined"].map(id => calendar.gets(id)) == ["ab", "", "b"]
+  calendar.move("moved", day(20), true)
+  expect ["moved", "left", "joined"].map(id => calendar.gets(id)) == ["a", "a", "b"]
+}
+
+test "a move to the time that a booking has changes nothing, unless it's sent" {
+  var calendar = calendar_of(2, 5, ["a"])
+  for id in ["first", "second"] { calendar.add(id, "a", 10) }
+  before = copy calendar.bookings
+  id = each("first", "second")
+  calendar.move(id, day(10), false)
+  expect calendar.bookings == before
+  calendar.go_to(day(10))
+  expect calendar.move(id, day(each(10, 11)), true) fails :sent
+}
+
+test "a frozen list moves as it is, and takes nobody whom it leaves out" {
+  var calendar = calendar_of(2, 5, ["a", "ab"])
+  calendar.add("rival", "a", 10)
+  calendar.add("frozen", "ab", 10)
+  calendar.add("low", "ab", 20, 1)
+  calendar.freeze("frozen")
+  outcome = calendar.booking("frozen").outcome
+  expect calendar.move("frozen", day(20), false) fails Reduced { .. }
+  calendar.move("frozen", day(20), true)
+  expect calendar.booking("frozen").status is :frozen
+  expect calendar.booking("frozen").outcome == outcome and calendar.gets("low") == "a"
+}
+
+test "a frozen list can't move to where a new booking would lose one of its recipients" {
+  (priority, status) =
+    each((5, Status.open), (3, Status.open), (1, Status.frozen), (1, Status.sent))
+  var calendar = calendar_of(2, 5, ["a", "ab"])
+  calendar.add("frozen", "ab", 20)
+  calendar.freeze("frozen")
+  calendar.add("rival", "a", 10, priority)
+  if status is :frozen { calendar.freeze("rival") }
+  if status is :sent { calendar.go_to(day(10)) }
+  before = copy calendar.bookings
+  expect calendar.move("frozen", day(11), false) fails Reduced { .. }
+  expect calendar.move("frozen", day(11), true) fails :frozen
+  expect calendar.bookings == before
+}
+
+test "a full calendar doesn't stop a move" {
+  var calendar = calendar_of(0, 1, ["a", "b"])
+  calendar.add("moved", "a", 10)
+  calendar.add("other", "b", 10)
+  other = copy calendar.booking("other")
+  for number in 3..=1_000 { calendar.bookings["{number}"] = Booking { ..other, number } }
+  expect calendar.add("new", "a", 20) fails :over_quota
+  calendar.move("moved", day(20), false)
+  expect calendar.booking("moved").mailing.send_at == day(20) and calendar.bookings.size == 1_000
+}
+
 test "a sent booking is kept for as long as any limits could count it" {
   var calendar = calendar_of(0, 1, ["a"])
   calendar.add("gone", "a", 1)

@@ -1,7 +1,6 @@
 // What a booking would cost, and when it would cost nothing.
 import ./calendar { Calendar, Forecast, Loss, Mailing, Priority }
 import ./hours { is_inside }
-import ./outcome { Outcome }
 import ./slots { Slot, Window }
 
 pub data Offer { clear_time: Moment, losses: List<Loss> }
@@ -12,7 +11,7 @@ pub fn compare(before: Calendar, after: Calendar, mailing: Mailing) -> Offer {
   claim is_inside(before.hours, result.clear_time)
 
   losses = before.ranking().filter_map(id => {
-    recipients = count_lost(before.booking(id).outcome, after.booking(id).outcome)
+    recipients = before.booking(id).outcome.count_lost(after.booking(id).outcome)
     if recipients > 0 { Loss { booking: id, recipients } } else { none }
   })
 
@@ -38,13 +37,4 @@ pub fn suggest(
   best = calendar.best_times(list_id, window)
   forecasts = calendar.forecasts(list_id, priority, best.map(it => it.send_at))
   List.filled_by(best.size, i => Suggestion { slot: best[i], forecast: forecasts[i] })
-}
-
-fn count_lost(before: Outcome, after: Outcome) -> Int {
-  var lost = 0
-  for position in 0..before.size() {
-    if before.includes(position) and not after.includes(position) { lost += 1 }
-  }
-
-  lost
 }

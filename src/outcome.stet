@@ -53,6 +53,16 @@ pub fn Outcome.omitted(self) -> Size { @codes.count(code => code != 0) }
 
 pub fn Outcome.included(self) -> Int { @size() - @omitted() }
 
+// How many people it includes whom a later outcome for the same list doesn't.
+pub fn Outcome.count_lost(self, later: Outcome) -> Int {
+  var lost = 0
+  for position in 0..@size() {
+    if @includes(position) and not later.includes(position) { lost += 1 }
+  }
+
+  lost
+}
+
 pub data Omission { id: Identifier, reason: Reason }
 pub data Split { included: List<Identifier>, omitted: List<Omission> }
 
