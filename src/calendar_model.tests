@@ -1,8 +1,8 @@
 // Runs generated steps on a Calendar and on the model.
 import ./audience { Audience, Identifier }
-import ./calendar { Calendar, FrozenConflict, Mailing, OutsideHours }
+import ./calendar { Calendar, FrozenConflict, Mailing, OutsideHours, Reduced, Refusal }
 import ./hours
-import ./model { Entry, Model, Span, Step, Suggested, WeeklyLimit }
+import ./model { Answer, Entry, Model, Offered, Span, Step, Suggested, WeeklyLimit }
 import ./offer
 import ./slots { Window }
 
@@ -29,6 +29,30 @@ fn book(edit plain: Model, edit calendar: Calendar, entry: Entry) {
     == plain.losses_since(earlier)
 }
 
+fn move(edit calendar: Calendar, id: Str, at: Moment, accept_reduced: Bool) -> Answer {
+  calendar.move(id, at, accept_reduced) catch failure {
+    return match failure {
+      Refusal(:sent) => :sent
+      Refusal(:in_the_past) => :in_the_past
+      Refusal(:frozen) => :frozen
+      Refusal(_) => panic("a move has no other refusal")
+      OutsideHours(it) => :outside_hours(it.clear_time)
+      Reduced(it) => {
+        booking = it.trial.booking(id)
+        offered = offer.compare(calendar.without(id), it.trial, booking.mailing)
+        :reduced(Offered {
+          clear_time: offered.clear_time,
+          included: booking.outcome.included(),
+          omitted: booking.outcome.omitted(),
+          losses: offered.losses.map(loss => (loss.booking, loss.recipients)).sorted(),
+        })
+      }
+    }
+  }
+
+  :moved
+}
+
 fn take_step(edit plain: Model, edit calendar: Calendar, step: Step, id: Text) {
   match step {
     :book(list, delay, early, priority) => {
@@ -46,6 +70,11 @@ fn take_step(edit plain: Model, edit calendar: Calendar, step: Step, id: Text) {
       } else {
         expect calendar.remove(canceled) fails :still_counts
       }
+    }
+    :move(n, delay, early, accept_reduced) => if plain.pick(n) is some(i) {
+      at = plain.now + delay.length() - early.by
+      answer = move(edit calendar, plain.entries[i].id, at, accept_reduced)
+      expect answer == plain.move(i, at, accept_reduced)
     }
     :set_limits(gap, limit) => {
       limits = Model { ..plain, gap: gap.length(), limit }.limits()
@@ -73,6 +102,8 @@ fn expect_same(plain: Model, calendar: Calendar) {
   plain.expect_sound()
   expect calendar.bookings.size == plain.entries.size
   for entry in plain.entries {
+    expect calendar.booking(entry.id).mailing.send_at == entry.at
+    expect (calendar.booking(entry.id).status is not :open) == entry.is_frozen
     audience = calendar.lists.get(entry.list) else panic("no list")
     split = calendar.booking(entry.id).outcome.split(audience)
     omitted = split.omitted.map(it => (Text(it.id), it.reason))
@@ -107,6 +138,11 @@ test "a crowded calendar agrees with a plain model" {
 
 test "a crowded calendar with sending hours agrees with a plain model" {
   _ = run(:days(1), 3, model.crowded_steps_with_hours(each(0..40), 50))
+}
+
+test "a crowded calendar whose bookings move agrees with a plain model" {
+  set_time_limit(120s)
+  _ = run(:days(1), 3, model.crowded_steps_with_moves(each(0..100), 50))
 }
 
 test "a crowded calendar's suggestions agree with booking each time on a plain model" {

@@ -67,6 +67,7 @@ pub type Step =
   | book(ListBits, Span, Early, Priority)
   | freeze(u8)
   | cancel(u8)
+  | move(u8, Span, Early, Bool)
   | set_limits(Span, WeeklyLimit)
   | set_hours(Schedule)
   | wait(Span)
@@ -93,6 +94,15 @@ pub fn crowded_steps_with_hours(seed: Int, count: Size) -> List<Step> {
     days: Int = 127 & ~(1 << rng.below(8)) & ~(1 << rng.below(8))
     schedule = Schedule { days, ends: (rng.below(32), 95 - rng.below(32)), closed: rng.below(11) }
     [Step.set_hours(schedule)] + steps
+  })
+}
+
+// The same, with a move after every other step.
+pub fn crowded_steps_with_moves(seed: Int, count: Size) -> List<Step> {
+  var rng = random.new(seed)
+  crowded_steps_with_hours(seed, count).chunks(2).list().flat_map(steps => {
+    early = if rng.below(3) == 0 { Early.all[1 + rng.below(2)] } else { :on_time }
+    steps + [Step.move(u8(rng.below(256)), some_span(edit rng, 10), early, rng.below(3) > 0)]
   })
 }
 
@@ -284,6 +294,48 @@ pub fn Model.cancel(edit self, i: Int) -> Bool {
   _ = @entries.remove(i)
   if at > @now { @share_out() }
   true
+}
+
+// How a move is answered. A clear time and the losses are those of the calendar without the
+// booking.
+pub type Answer = moved | sent | in_the_past | outside_hours(Moment) | reduced(Offered) | frozen
+pub data Offered { clear_time: Moment, included: Int, omitted: Int, losses: List<(Text, Int)> }
+
+// Cancels the booking and books it again. If it's frozen, that has to keep everyone whom it
+// includes, and it then gets back the list that it had.
+pub fn Model.move(edit self, i: Int, at: Moment, accept_reduced: Bool) -> Answer {
+  was = copy @entries[i]
+  if was.at <= @now { return :sent }
+  if at == was.at { return :moved }
+  if at <= @now { return :in_the_past }
+
+  var canceled = copy self
+  expect canceled.cancel(i)
+  wanted = Entry { id: was.id, list: was.list, at, priority: was.priority }
+  if not @is_inside(at) { return :outside_hours(canceled.clear_time(wanted)) }
+
+  var tried = copy canceled
+  tried.book(wanted)
+  last = canceled.entries.size
+  keeps_all = persons.all(it => not was.gets.contains(it) or tried.entries[last].gets.contains(it))
+  if was.is_frozen and keeps_all {
+    tried = copy canceled
+    tried.book(Entry { ..was, at })
+  }
+
+  included = tried.entries[last].gets.size
+  if included < was.list.size and not accept_reduced {
+    return :reduced(Offered {
+      clear_time: canceled.clear_time(wanted),
+      included,
+      omitted: was.list.size - included,
+      losses: tried.losses_since(canceled),
+    })
+  }
+
+  if was.is_frozen and not keeps_all { return :frozen }
+  self = tried
+  :moved
 }
 
 // Returns false if the limits have to be refused.

@@ -135,6 +135,7 @@ fn Trial.take_step(edit self, step: Step) {
       status = @office.red.delete(@path_of(@plain.entries[i])).status()
       expect status == if @plain.cancel(i) { 204 } else { 409 }
     }
+    :move(_, _, _, _) => {}  // It has no route yet.
     :set_limits(gap, limit) => {
       status = @office.set_limits(gap.length().seconds() / 60, limit).status()
       expect status == if @plain.set_limits(gap.length(), limit) { 200 } else { 409 }
