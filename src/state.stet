@@ -91,11 +91,20 @@ fn State.revision(self, client: Str) -> Int {
 // Whether they go to the same people at the same time.
 fn is_same(a: Booking, b: Booking) -> Bool { a.mailing == b.mailing and a.outcome == b.outcome }
 
+// Whether `new` goes to the same people as `was`, at any time that's still to come.
+fn is_moved_whole(was: Booking, new: Booking, now: Moment) -> Bool {
+  var moved = copy was
+  moved.mailing.send_at = new.mailing.send_at
+  is_same(moved, new) and new.status_at(now) is :frozen
+}
+
 fn may_become(was: Booking, new: Booking?, now: Moment) -> Bool {
   status = was.status_at(now)
   match new {
     none => status is not :sent or not was.is_recent(now)
-    some(booking) => status is :open or (booking.status is not :open and is_same(was, booking))
+    some(booking) => status is :open
+      or (booking.status is not :open and is_same(was, booking))
+      or (status is :frozen and is_moved_whole(was, booking, now))
   }
 }
 
@@ -155,6 +164,20 @@ pub State is saved_state.Stored {
     })
 
     tx.guard_rule("only a client's people change its bookings", own_bookings)
+
+    moved_by_team = bookings.all_changes(before.bookings, ((client, _), was, now) => {
+      reader = private_rows.read_as(client)
+      old_row = was?.read(reader) else return true
+      booking = now?.read(reader) else return true
+      booking.mailing.send_at == old_row.mailing.send_at
+        or match before.seat_of(tx.user_id, tx.role, client) {
+          some(:manager) => true
+          some(:planner(team)) => old_row.team is some(owner) and owner == team
+          none => false
+        }
+    })
+
+    tx.guard_rule("only a booking's team or a manager moves it", moved_by_team)
 
     frozen_stay = bookings.all_changes(before.bookings, ((client, _), was, now) => {
       reader = private_rows.read_as(client)

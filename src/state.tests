@@ -106,12 +106,42 @@ fn reduced(status: Status) -> Booking {
 
 test "a frozen list never changes" {
   status = each(Status.all)
-  var moved = booking_of(status)
-  moved.mailing.send_at += 1m
-  changed = if each(true, false) { reduced(status) } else { moved }
+  changed = delayed(each(reduced(status), booking_on("spare", status)), each(0s, 1m))
   expect refusal("mali", state => put(edit state, status.name, changed))
     == if status is :open { "" } else { frozen_rule }
-  expect refusal("mali", state => put(edit state, "frozen", booking_of(:open))) == frozen_rule
+
+  reopened = delayed(booking_of(:open), each(0s, 1m))
+  expect refusal("mali", state => put(edit state, "frozen", reopened)) == frozen_rule
+}
+
+fn delayed(take booking: Booking, delay: Duration) -> Booking {
+  booking.mailing.send_at += delay
+  booking
+}
+
+test "a booking moves only until it's sent, and a frozen one only to the future" {
+  status = each(Status.all)
+  (due, moved) = (booking_of(status).mailing.send_at, delayed(booking_of(status), 1m))
+  expect refusal("mali", due - 1ms, state => put(edit state, status.name, moved))
+    == if status is :sent { frozen_rule } else { "" }
+  expect refusal("mali", due, state => put(edit state, status.name, moved)) == frozen_rule
+
+  past = delayed(booking_of(:frozen), -1m)
+  expect refusal("mali", due - 1m, state => put(edit state, "frozen", past)) == frozen_rule
+}
+
+test "only a booking's team or a manager moves it" {
+  (member, team) = (each("mali", "pim"), each(some("red"), some("blue"), none))
+  var before = office()
+  booking = Booking { ..booking_of(:open), team }
+  put(edit before, "open", booking)
+  broken = broken_rule(before, member, Moment.epoch(), state => {
+    put(edit state, "open", delayed(booking, 1m))
+    revise(edit state)
+  })
+
+  is_allowed = member == "mali" or booking.team == "red"
+  expect broken == if is_allowed { "" } else { "only a booking's team or a manager moves it" }
 }
 
 test "a list is frozen from its sending time on" {
