@@ -7,7 +7,7 @@ import uuid
 import server/http { Created, Reply, Request, Response, SignedIn }
 import server/verbs { Verbs }
 import ./access { Viewer }
-import ./calendar { Mailing, OutsideHours, Priority, Refusal }
+import ./calendar { Mailing, OutsideHours, Priority, Reduced, Refusal }
 import ./changes
 import ./offer
 import ./slots { Window }
@@ -22,6 +22,7 @@ pub fn add_routes(edit router: http.Router<Text>) {
     group.read("POST /clients/:client/suggestions", suggest)
     group.write("POST /clients/:client/bookings", book)
     group.write("POST /clients/:client/bookings/:id/freeze", freeze)
+    group.write("POST /clients/:client/bookings/:id/move", move)
     group.write("DELETE /clients/:client/bookings/:id", delete)
 
     // It writes if the booking has come due, to save that.
@@ -174,8 +175,6 @@ data NewBooking is Json {
   accept_reduced: Bool = false,
 }
 
-data ReducedView is Json { error: Text, message: Text, offer: OfferView }
-
 fn book(caller: SignedIn<Text>, request: Request, client: Str, new: NewBooking) -> Response {
   id = "{uuid.v4(Random.bytes(16))}"
   mailing = Mailing { list_id: new.list, send_at: new.send_at.moment(), priority: new.priority }
@@ -190,8 +189,7 @@ fn book(caller: SignedIn<Text>, request: Request, client: Str, new: NewBooking) 
 
     if calendar.booking(id).outcome.omitted() > 0 and not new.accept_reduced {
       message = "Some recipients would be left out. Book the clear time, or set accept_reduced."
-      offer = views.of_offer(before, calendar, id)
-      return http.json(409, json.encode(ReducedView { error: "would_be_reduced", message, offer }))
+      return would_be_reduced(message, views.of_offer(before, calendar, id))
     }
 
     Created(views.of_booking(id, calendar.booking(id), calendar.now)).respond()
@@ -206,12 +204,44 @@ fn freeze(caller: SignedIn<Text>, request: Request, client: Str, id: Str) -> Res
   })
 }
 
+data Move is Json { send_at: SendTime, accept_reduced: Bool = false }
+
+fn move(caller: SignedIn<Text>, request: Request, client: Str, id: Str, wanted: Move) -> Response {
+  changes.change(caller, request, client, (viewer, calendar) => {
+    viewer.require_team(error.found(calendar.bookings.get(id)).team)
+    calendar.move(id, wanted.send_at.moment(), wanted.accept_reduced) catch failure {
+      match failure {
+        OutsideHours(it) => return outside_hours(it)
+        Refusal(it) => fail refused(it)
+        Reduced(it) => {
+          message = if calendar.booking(id).status is :frozen {
+            "Its list is frozen, so accept_reduced covers only those whom it already leaves out."
+          } else {
+            "Move it to the clear time, or set accept_reduced."
+          }
+
+          offer = views.of_offer(calendar.without(id), it.trial, id)
+          return would_be_reduced("Some recipients would be left out. {message}", offer)
+        }
+      }
+    }
+
+    http.json_of(200, views.of_booking(id, calendar.booking(id), calendar.now))
+  })
+}
+
 fn delete(caller: SignedIn<Text>, request: Request, client: Str, id: Str) -> Response {
   changes.change(caller, request, client, (viewer, calendar) => {
     viewer.require_team(error.found(calendar.bookings.get(id)).team)
     calendar.remove(id) catch refusal { fail refused(refusal) }
     http.empty(204)
   })
+}
+
+data ReducedView is Json { error: Text, message: Text, offer: OfferView }
+
+fn would_be_reduced(message: Str, offer: OfferView) -> Response {
+  http.json(409, json.encode(ReducedView { error: "would_be_reduced", message, offer }))
 }
 
 data OutsideView is Json { error: Text, message: Text, clear_time: Text }

@@ -4,7 +4,7 @@ import server/request_search
 import server/scenarios
 import server/two_worlds
 import ./scenes {
-  Office, add_planner, hours_body, log_in, march, open_office, search, sign_up, with_server,
+  Office, add_planner, hours_body, log_in, march, move, open_office, search, sign_up, with_server,
 }
 
 fn office_hours() -> Text {
@@ -21,6 +21,7 @@ fn set_up_customer(name: Str) -> Customer {
   _ = office.upload("{name}-a {name}-b")
   list = office.upload("{name}-b {name}-c")
   booking = office.book(list, march(10)).text_at("id")
+  expect move(office.red, "{office.path}/bookings/{booking}", march(11)).status() == 200
   asked = search(list, march(10), march(11)).put("instead_of", booking)
   expect office.red.post("{office.path}/suggestions", asked.finish()).status() == 200
   spare = add_planner(office.manager, office.path, "{name}-spare", "red")

@@ -66,6 +66,13 @@ pub fn Office.book(self, list: Str, send_at: Str, priority: Int = 3) -> Reply {
 
 pub fn Office.path_of(self, booked: Reply) -> Text { "{@path}/bookings/{booked.text_at("id")}" }
 
+// Moves the booking at that path.
+pub fn move(planner: TestClient, path: Str, send_at: Str, accept_reduced: Bool = false) -> Reply {
+  var body = json.object().put("send_at", send_at)
+  if accept_reduced { body = body.put("accept_reduced", true) }
+  planner.post("{path}/move", body.finish())
+}
+
 pub fn Office.set_limits(self, min_gap_minutes: Int, weekly_limit: Int) -> Reply {
   body = json.object().put("min_gap_minutes", min_gap_minutes).put("weekly_limit", weekly_limit)
   @manager.put("{@path}/limits", body.finish())
