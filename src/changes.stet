@@ -88,12 +88,14 @@ fn saved_bookings(state: State, viewer: Viewer) -> Map<Text, Booking> {
   Map.of_pairs(viewer.bookings(state))
 }
 
-// What to save, and what that was worked out from.
+// What to save, and what that was worked out from. `replaced` has the saved rows of the bookings
+// that are changed.
 data Plan {
   now: Moment,
   seat: Seat,
   client: Client,
   changed: Map<Text, Booking>,
+  replaced: Map<Text, Booking>,
   removed: Map<Text, Booking>,
   response: Response,
 }
@@ -105,19 +107,21 @@ fn plan_change(state: State, viewer: Viewer, now: Moment, decide: Decide) -> Pla
   var calendar = load(state, viewer, now)
   response = decide(viewer, edit calendar)
   before = saved_bookings(state, viewer)
-  var changed = copy calendar.bookings, removed = copy before
+  var changed = copy calendar.bookings, replaced = copy before, removed = copy before
   changed.retain((id, booking) => before.get(id) != some(booking))
+  replaced.retain((id, _) => changed.has(id))
   removed.retain((id, _) => not calendar.bookings.has(id))
   client = Client { ..viewer.client(state), limits: calendar.limits, hours: copy calendar.hours }
-  plan = Plan { now, seat: viewer.seat, client, changed, removed, response }
+  plan = Plan { now, seat: viewer.seat, client, changed, replaced, removed, response }
   prove plan.leads_to(state, viewer, calendar)
   plan
 }
 
 // A plan is out of date if the client's data has changed, or a booking that it touches has come
-// due.
+// due, at either its old time or its new one.
 fn Plan.still_holds(self, state: State, viewer: Viewer, now: Moment) -> Bool {
-  came_due = @any_came_due(@changed, now) or @any_came_due(@removed, now)
+  came_due =
+    @any_came_due(@changed, now) or @any_came_due(@replaced, now) or @any_came_due(@removed, now)
   viewer.seat == @seat and viewer.client(state).revision == @client.revision and not came_due
 }
 

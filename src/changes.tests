@@ -1,7 +1,7 @@
 // Races, repeats and crashes.
 import json
 import server/scenarios { Reply, day, move_clock, power_loss, set_disk_fault, start, wait }
-import ./scenes { Office, booking_body, hours_body, march, open_office, with_server }
+import ./scenes { Office, booking_body, hours_body, march, move, open_office, with_server }
 
 test "when several teams book the same slot at once, one gets it" with scenarios {
   with_server(() => {
@@ -85,6 +85,25 @@ test "a booking that comes due while another is planned is worked out again" wit
     })
 
     expect high.int_at("included") + office.red.get(low).int_at("included") == 1
+  })
+}
+
+test "a booking that comes due while its move is planned is either moved or sent" with scenarios {
+  with_server(() => {
+    office = open_office("tea")
+    path = office.path_of(office.book(office.upload("a"), march(2)))
+    if each(true, false) { expect office.red.post("{path}/freeze", "").status() == 200 }
+    (reply, _) = simulate(only: [], () => {
+      tasks.all(() => move(office.red, path, march(10)), () => move_clock(day))
+    })
+
+    saved = office.red.get(path)
+    if reply.status() == 200 {
+      expect saved.body == reply.body and saved.text_at("send_at") == march(10)
+    } else {
+      expect reply.status() == 409 and reply.text_at("error") == "sent"
+      expect saved.text_at("send_at") == march(2)
+    }
   })
 }
 
