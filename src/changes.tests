@@ -153,6 +153,96 @@ test "whatever fails, an acknowledged booking is kept, and nobody gets two maili
   })
 }
 
+test "when several bookings move to the same slot at once, one gets it" with scenarios {
+  with_server(() => {
+    office = open_office("tea")
+    list = office.upload("a")
+    dates = [5, 15, 20, 25]
+    paths = dates.map(date => office.path_of(office.book(list, march(date))))
+    statuses = simulate(only: [], () => tasks.map_index(4, i => {
+      move(if i % 2 == 0 { office.red } else { office.manager }, paths[i], march(10)).status()
+    }))
+
+    expect statuses.sorted() == [200, 409, 409, 409]
+    for i, path in paths {
+      saved = office.red.get(path)
+      expect saved.text_at("send_at") == march(if statuses[i] == 200 { 10 } else { dates[i] })
+      expect saved.int_at("included") == 1
+    }
+  })
+}
+
+test "a move doesn't bring back a booking that's being canceled" with scenarios {
+  with_server(() => {
+    office = open_office("tea")
+    path = office.path_of(office.book(office.upload("a"), march(10)))
+    statuses = simulate(only: [], () => {
+      tasks.all(
+        () => move(office.red, path, march(11)).status(),
+        () => office.manager.delete(path).status(),
+      )
+    })
+
+    expect statuses is (200, 204) | (404, 204)
+    expect office.red.get("{office.path}/bookings").int_at("bookings.size") == 0
+  })
+}
+
+test "of a move and hours that leave it out, only one is accepted" with scenarios {
+  with_server(() => {
+    office = open_office("tea")
+    path = office.path_of(office.book(office.upload("a"), march(10)))
+    statuses = simulate(
+      only: [],
+      () => tasks.all(
+        () => move(office.red, path, march(11)).status(),
+        () => office.set_hours(hours_body("wed", "09:00", "20:00")).status(),
+      ),
+    )
+
+    is_moved = office.red.get(path).text_at("send_at") == march(11)
+    expect (statuses, is_moved) is ((200, 409), true) | ((409, 200), false)
+  })
+}
+
+test "whatever fails, a move happens whole or not at all" with scenarios {
+  with_server(() => {
+    office = open_office("tea")
+    list = office.upload("a")
+    path = office.path_of(office.book(list, march(10), 5))
+    for date in [10, 20] { _ = office.book(list, march(date)) }
+    reply = simulate(() => move(office.red, path, march(20)))
+
+    power_loss()
+    start([])
+    saved = office.red.get("{office.path}/bookings")
+    is_moved = office.red.get(path).text_at("send_at") == march(20)
+    expect is_moved or reply.end is not :status(200)
+    found = List.filled_by(saved.int_at("bookings.size"), i => {
+      (saved.text_at("bookings.{i}.send_at"), saved.int_at("bookings.{i}.included"))
+    })
+
+    expect found
+      == if is_moved {
+        [(march(10), 1), (march(20), 0), (march(20), 1)]
+      } else {
+        [(march(10), 1), (march(10), 0), (march(20), 1)]
+      }
+  })
+}
+
+test "a repeat of a move gets its first response, and doesn't undo a later one" with scenarios {
+  with_server(() => {
+    office = open_office("tea")
+    path = office.path_of(office.book(office.upload("a"), march(10)))
+    planner = office.red.with_header("idempotency-key", "k")
+    first = move(planner, path, march(11))
+    expect first.status() == 200 and move(office.manager, path, march(12)).status() == 200
+    expect move(planner, path, march(11)).body == first.body
+    expect office.red.get(path).text_at("send_at") == march(12)
+  })
+}
+
 test "a list that needs no saving is fetched without waiting for other changes" with scenarios {
   with_server(() => {
     office = open_office("tea")
