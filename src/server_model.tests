@@ -4,7 +4,7 @@ import json { Json }
 import time
 import server/scenarios { Reply, checkpoint, move_clock, power_loss, start }
 import ./inbox { Reason }
-import ./model { Entry, Model, Span, Step, Suggested, WeeklyLimit }
+import ./model { Answer, Entry, Model, Offered, Span, Step, Suggested, WeeklyLimit }
 import ./scenes { Office, log_in, open_office, search, with_server }
 
 data Omitted is Json { id: Text, reason: Text, other_mailing_at: Moment?, full_week_from: Moment? }
@@ -39,6 +39,26 @@ fn Omitted.as_reason(self) -> Reason {
 fn expect_recipients(plain: Model, entry: Entry, found: Recipients) {
   omitted = found.omitted.map(it => (it.id, it.as_reason()))
   plain.expect_recipients(entry, found.included.join(""), omitted)
+}
+
+fn answer_of(reply: Reply) -> Answer {
+  if reply.status() == 200 { return :moved }
+  match (reply.status(), reply.text_at("error")[..]) {
+    (409, "sent") => :sent
+    (400, "in_the_past") => :in_the_past
+    (409, "frozen_conflict") => :frozen
+    (409, "outside_hours") => :outside_hours(json.decode<Moment>(reply.json_at("clear_time")))
+    (409, "would_be_reduced") => {
+      losses = json.decode<List<Loss>>(reply.json_at("offer.takes_from"))
+      :reduced(Offered {
+        clear_time: json.decode<Moment>(reply.json_at("offer.clear_time")),
+        included: reply.int_at("offer.included"),
+        omitted: reply.int_at("offer.omitted"),
+        losses: losses.map(it => (it.booking, it.recipients)).sorted(),
+      })
+    }
+    else => panic("a move has no other refusal")
+  }
 }
 
 // `lists` has the id of each list that has been uploaded, by its name.
@@ -135,7 +155,11 @@ fn Trial.take_step(edit self, step: Step) {
       status = @office.red.delete(@path_of(@plain.entries[i])).status()
       expect status == if @plain.cancel(i) { 204 } else { 409 }
     }
-    :move(_, _, _, _) => {}  // It has no route yet.
+    :move(n, delay, early, accept_reduced) => if @plain.pick(n) is some(i) {
+      at = @plain.now + delay.length() - early.by
+      reply = scenes.move(@office.red, @path_of(@plain.entries[i]), "{at}", accept_reduced)
+      expect answer_of(reply) == @plain.move(i, at, accept_reduced)
+    }
     :set_limits(gap, limit) => {
       status = @office.set_limits(gap.length().seconds() / 60, limit).status()
       expect status == if @plain.set_limits(gap.length(), limit) { 200 } else { 409 }
@@ -161,14 +185,15 @@ fn Trial.expect_same(self) {
   @plain.expect_sound()
   expect @office.blue.get("{@office.path}/bookings").int_at("bookings.size") == @plain.entries.size
   for entry in @plain.entries {
+    expect time.parse(@office.blue.get(@path_of(entry)).text_at("send_at")) == entry.at
     reply = @office.blue.get("{@path_of(entry)}/recipients")
     expect reply.json_at("is_final") == "{entry.is_frozen}"
     expect_recipients(@plain, entry, json.decode<Recipients>(reply.body))
   }
 }
 
-// Asks for better times for the last unsent booking, then moves it to the worst of them.
-fn Trial.move_last(edit self) {
+// Asks for better times for the last unsent booking, then cancels it and books the worst of them.
+fn Trial.rebook_last(edit self) {
   i = @plain.entries.find_last_where(it => it.at > @plain.now) else return
   held = copy @plain.entries[i]
   (from, before) = (held.at - 24h, held.at + 24h)
@@ -201,7 +226,7 @@ fn run(steps: [Step]) {
 
     trial.catch_up()
     trial.expect_same()
-    trial.move_last()
+    trial.rebook_last()
     trial.expect_same()
   })
 }
@@ -222,4 +247,9 @@ test "a crowded server agrees with a plain model" with scenarios {
 test "a crowded server with sending hours agrees with a plain model" with scenarios {
   set_time_limit(120s)
   run(model.crowded_steps_with_hours(each(100..106), 30))
+}
+
+test "a crowded server whose bookings move agrees with a plain model" with scenarios {
+  set_time_limit(120s)
+  run(model.crowded_steps_with_moves(each(100..108), 30))
 }
