@@ -96,6 +96,11 @@ def fill_and_use():
     last = f"{client}/bookings/" + call("book", "POST", f"{client}/bookings", booking(BOOKINGS - 1), 201)["id"]
     call("book", "POST", f"{client}/bookings", booking(BOOKINGS), 409)
 
+    def move(label, days, status, **more):
+        body = {"send_at": mailing(lists[0], days)["send_at"], **more}
+        return call(label, "POST", f"{last}/move", body, status)
+
+    assert move("move", 20, 200)["included"] == LIST_SIZE
     call("set limits", "PUT", f"{client}/limits", {"min_gap_minutes": 44_640, "weekly_limit": 1})
     first_day = datetime.date(3000, 1, 1)
     closed = [str(first_day + datetime.timedelta(n)) for n in range(400)]
@@ -103,7 +108,10 @@ def fill_and_use():
     hours = {"days": days, "from": "00:00", "before": "24:00", "closed_dates": closed}
     call("set hours", "PUT", f"{client}/hours", hours)
     suggest("suggest", client, lists[0], 31, priority=5, instead_of=last.rpartition("/")[2])
-    call("freeze", "POST", f"{last}/freeze", {})
+    assert move("refuse a move", 2, 409)["error"] == "would_be_reduced"
+    frozen = call("freeze", "POST", f"{last}/freeze", {})
+    assert move("refuse it, frozen", 90, 409)["error"] == "would_be_reduced"
+    assert move("move it, frozen", 90, 200, accept_reduced=True)["included"] == frozen["included"]
     split = call("recipients", "GET", f"{last}/recipients")
     assert len(set(split["included"] + [it["id"] for it in split["omitted"]])) == LIST_SIZE
     call("cancel", "DELETE", last, status=204)

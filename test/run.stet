@@ -140,6 +140,11 @@ fn main() {
   booked = book(api, client, second)
   _ = api.post_json<Booked>("/clients/{client}/bookings/{booked.id}/freeze", "\{}")
 
+  // Its list is frozen, so it gains nobody at a clear time.
+  later = `{"send_at":"2999-03-20T10:00:00+07:00","accept_reduced":true}`
+  moved = api.post_json<Booked>("/clients/{client}/bookings/{booked.id}/move", later)
+  if moved != booked { panic("the moved list is wrong") }
+
   _ = exec.stop(server, :kill, 0s)
   server = start()
   reply = api.request("/clients/{client}/bookings/{booked.id}/recipients", web.Request {
