@@ -165,6 +165,13 @@ pub fn Calendar.book(edit self, id: Str, name: Str, team: Text?, mailing: Mailin
 // Makes this the newest open booking, in place of any that has its id.
 fn Calendar.put_last(edit self, id: Str, name: Str, team: Text?, mailing: Mailing) {
   require mailing.send_at > @now
+  claim @is_shared_out() and @has_setting_of(old self) and @keeps_bookings(old self, except: id)
+  claim @bookings.get(id) is some(new)
+    and new.name == name
+    and new.team == team
+    and new.mailing == mailing
+    and new.status is :open
+    and every _, earlier in (old self).bookings { earlier.number < new.number }
 
   number = (@bookings.map((_, it) => it.number).max() else 0) + 1
   outcome = Frozen.of(Outcome.of([]))  // until it's allocated
@@ -221,6 +228,8 @@ pub fn Calendar.remove(edit self, id: Str) {
 
 // The calendar as it would be if that unsent booking were canceled.
 pub fn Calendar.without(self, id: Str) -> Calendar {
+  claim if @is_sound() { result.has_canceled(self, id) }
+
   var rest = copy self
   rest.remove(id) catch _ { panic("an unsent booking can be canceled") }
   rest
@@ -230,6 +239,30 @@ pub fn Calendar.without(self, id: Str) -> Calendar {
 // frozen list never changes, so it goes only where booking again would keep everyone that it
 // includes.
 pub fn Calendar.move(edit self, id: Str, send_at: Moment, accept_reduced: Bool) {
+  spec is_same_time = send_at == (old self).time_of(id)
+  claim if (old self).is_sound() { @is_sound() }
+  claim if succeeds { @has_moved(old self, id, send_at) }
+  claim if fails or is_same_time { identical(self, old self) }
+  claim if succeeds and not is_same_time {
+    @is_shared_out() and @is_last(id) and (accept_reduced or @leaves_nobody_out(id))
+  }
+
+  // A sent booking never moves. An open one can go to any future time inside the hours.
+  claim if (old self).is_unsent(id) and is_same_time { succeeds }
+  claim if not (old self).is_unsent(id) { fails }
+  claim if (old self).is_open(id) and send_at > @now and is_inside(@hours, send_at) {
+    succeeds or not accept_reduced
+  }
+
+  // An open booking's move is what `book` claims to make of the calendar once it's canceled.
+  claim if succeeds and not is_same_time and (old self).is_sound() and (old self).is_open(id) {
+    every canceled: Calendar {
+      if canceled.has_canceled(old self, id) and @bookings.get(id) is some(moved) {
+        @is_next(canceled, id, moved.mailing)
+      }
+    }
+  }
+
   was = copy @booking(id)
   if was.status is :sent { fail Refusal.sent }
   if send_at == was.mailing.send_at { return }

@@ -25,6 +25,14 @@ pub spec fn Calendar.time_of(self, id: Text) -> Moment {
   @bookings.get(id)?.mailing.send_at else Moment.epoch()
 }
 
+pub spec fn Calendar.is_unsent(self, id: Text) -> Bool {
+  @bookings.get(id) is some(booking) and booking.status is not :sent
+}
+
+pub spec fn Calendar.is_open(self, id: Text) -> Bool {
+  @bookings.get(id) is some(booking) and booking.status is :open
+}
+
 pub spec fn Calendar.ids(self) -> [Text] { @bookings.entry_list().map(it => it.key) }
 
 // The times at which this person gets mail from those bookings.
@@ -226,6 +234,42 @@ pub spec fn Calendar.has_added(self, before: Calendar, new: Text) -> Bool {
     }
 }
 
+pub spec fn Calendar.has_setting_of(self, other: Calendar) -> Bool {
+  @now == other.now
+    and @limits == other.limits
+    and @hours == other.hours
+    and identical(@lists, other.lists)
+}
+
+// All that differs from `before` is that booking's time and number, and who gets the open bookings.
+pub spec fn Calendar.has_moved(self, before: Calendar, id: Text, send_at: Moment) -> Bool {
+  was = before.bookings.get(id) else return false
+  booking = @bookings.get(id) else return false
+  mailing = Mailing { ..was.mailing, send_at }
+  @has_setting_of(before)
+    and @keeps_bookings(before, except: id)
+    and is_kept(Booking { ..was, mailing, number: booking.number }, booking)
+}
+
+// It's a sound calendar that has all of `before` but that booking.
+pub spec fn Calendar.has_canceled(self, before: Calendar, id: Text) -> Bool {
+  @is_sound()
+    and @has_setting_of(before)
+    and @keeps_bookings(before, except: id)
+    and not @bookings.has(id)
+}
+
+// At equal priority, it comes after every other booking.
+pub spec fn Calendar.is_last(self, id: Text) -> Bool {
+  booking = @bookings.get(id) else return false
+  every other, it in @bookings { other == id or it.number < booking.number }
+}
+
+pub spec fn Calendar.leaves_nobody_out(self, id: Text) -> Bool {
+  booking = @bookings.get(id) else return false
+  every position in 0..booking.outcome.size() { is_included(booking.outcome, position) }
+}
+
 // All that differs from `before` is who gets the open bookings.
 pub spec fn Calendar.is_reshared(self, before: Calendar) -> Bool {
   @now == before.now
@@ -253,7 +297,9 @@ pub spec fn Calendar.keeps_bookings(self, before: Calendar, except: Text?) -> Bo
 }
 
 pub spec fn is_kept(was: Booking, booking: Booking) -> Bool {
-  booking.mailing == was.mailing
+  booking.name == was.name
+    and booking.team == was.team
+    and booking.mailing == was.mailing
     and booking.number == was.number
     and booking.status == was.status
     and (was.status is :open or identical(booking.outcome, was.outcome))

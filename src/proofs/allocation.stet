@@ -11,10 +11,6 @@ spec fn Calendar.is_ranking(self, ranking: [Text]) -> Bool {
     }
 }
 
-spec fn Calendar.is_unsent(self, id: Text) -> Bool {
-  @bookings.get(id) is some(booking) and booking.status is not :sent
-}
-
 // This booking has the right recipients, given the mail from those that had their turn earlier.
 spec fn Calendar.is_decided(self, earlier: [Text], id: Text) -> Bool {
   opaque

@@ -49,10 +49,6 @@ proof fn Calendar.reaches_if_room(self, id: Text, person: Text) {
   if @reaches(id, person) { @has_room_beside_rivals(id, person) }
 }
 
-spec fn Calendar.is_open(self, id: Text) -> Bool {
-  @bookings.get(id) is some(booking) and booking.status is :open
-}
-
 // By induction on rank: the booking's old rivals reach the person as they did, and the new one fits
 // beside all of them.
 proof fn Calendar.keeps_recipient(self, before: Calendar, new: Text, id: Text, person: Text) {
