@@ -44,3 +44,44 @@ These follow README.md and NOTES.md, but could hurt a user. Times are in March 2
    out took 76 s to be refused a clear time (README.md has 49 to 56 s). A second such request got 503 after
    120 s, and fetching a one-person list that had come due waited 100 s behind them. At the quotas, with 80
    long lists, that refusal took 7 s.
+
+## 2027-01-07, a second review, at 458efa9
+The code is the same, so this looked where the first review didn't. One bug, which is severe but takes a
+very unusual calendar. Nothing else broke a limit, lost an acknowledged change, panicked or leaked.
+
+Tried, on the built server:
+- 71,000 requests from 8 callers at once, on the real clock, with bookings coming due all the while. None
+  of the 8,000 lists that were called final changed, even after a kill, and nobody was over a limit.
+- 8 clients with 40 long bookings each, all busy at once: a ninth waited 1.4 s at most. Callers who hang
+  up, 80 of the longest lists coming due together, and 80 fetches of them at once in 1 GB.
+- Years of sent bookings, up to 9,000. A scratch build wrote those, and the committed one served them.
+- A full disk (as a limit on file size), two servers on one folder, a linked folder, and each data file
+  cut, corrupted or removed. Damage to the log stopped the start, or did no harm, except that a log cut
+  short after a kill, or by its last byte, is read up to the cut, with a line in the server's log.
+- Thai and look-alike account names, identifiers that look like JSON, and malformed or oversized uploads.
+
+### Bug
+**1. A calendar that's within its quotas can get stuck, with its due lists out of reach.**
+- Input: set a gap of 0 and a weekly limit of 100. Put 9,000 people on 150 lists, each person on 3 to 12
+  at random (about 5 on average). Make 6,000 bookings, each of a random list, for a second ahead, with
+  `accept_reduced`, and let them go. Set the usual limits. Upload those people with 8,000 others, and book
+  that list 999 times for one time later that day, with `accept_reduced`. Every one gets 201, and the last
+  names 3,934 different times as `other_mailing_at`. Let that time pass, and fetch the first one's recipients.
+- Right answer: 200 with its final list, and the client can go on booking. It has 6,999 bookings, and under
+  20 million recent recipients, which README.md's sizes allow.
+- What it did: 413 `too_large`, "a change can write at most 67108864 bytes". So did a new booking of a small
+  list, a freeze, new limits and new hours, and a restart didn't help. Deleting one of the 999 got 409 `sent`.
+  We found no request that frees it. Offers, lists that were already saved as sent, and other clients worked.
+- How likely: not very. Going by the sizes of the saved rows, it takes hundreds of bookings that each give
+  thousands of different reasons, and that come due with nothing saved in between.
+
+### For the owner to decide
+1. **Old bookings use memory that README.md's sizes leave out.** Each keeps 2 bytes for each person on its
+   list until someone deletes it, one at a time. Three years of a daily mailing to 250,000 took 600 MB, and
+   2,700 such mailings took 1.3 GB, where README.md gives 900 MB for a client at its quotas.
+2. **A clear time can take 8 times as long, just from the order of the identifiers.** With 250,000 people,
+   920 daily mailings to 271 each and 78 weekly ones to all, refusing one more to all took 4 s with hashes.
+   With customer numbers, mailed from the highest down, it took 30 s. A due list would wait behind that.
+3. **A repeat with an `Idempotency-Key` holds up the client's changes as a new request does.** A caller hung
+   up on 10 tries of one booking, and the 11th took 14 s to get the first response, on a calendar where a
+   move takes under 1 s. It was booked just once.
