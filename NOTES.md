@@ -26,6 +26,7 @@
 10. A move happens whole or not at all. A refused one changes nothing, and no booking is ever lost or
     held twice.
 11. Only a booking's own team or a manager moves it.
+12. Nothing that the service accepts leaves a client unable to fetch its due lists or go on booking.
 
 ## Other rules
 - Limits don't reach across clients: the same identifier at two clients is two people. A client has one

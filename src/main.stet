@@ -32,6 +32,10 @@ claim never uses state.Client.revised except [
   changes.remove_list,
 ]
 
+// One change may have to rewrite all of a client's unsent bookings, and the client is stuck if
+// that's refused. Its quotas bound the size instead, at about 250 MB.
+const store_options = saved_state.Options { max_change_bytes: system.no_limit }
+
 fn add_routes(edit router: http.Router<Text>) {
   accounts.add_routes(edit router)
   clients.add_routes(edit router)
@@ -56,7 +60,7 @@ fn main() {
 
   // Check the settings first, since opening the data may upgrade it, and that can't be undone.
   http_config.validate(host)
-  with saved_state.Store = database.open(), changes.Turns = changes.Queues() {
+  with saved_state.Store = database.open(store_options), changes.Turns = changes.Queues() {
     members.add_admin_from_env("ADMIN_NAME", "ADMIN_PASSWORD", database, admin_role)
     cores.each(config.core_count(port), _ => {
       http.serve(
