@@ -2,7 +2,7 @@
 // Promo.
 import json
 import time
-import server/scenarios { checkpoint, move_clock, power_loss, start }
+import server/scenarios { Reply, checkpoint, move_clock, power_loss, start }
 import ./march_2030 { at }
 import ./scenes {
   Office, add_planner, booking_body, hours_body, log_in, march, move, open_office, with_server,
@@ -132,5 +132,63 @@ test "a list that was handed out as final is the same wherever it's moved" with 
     power_loss()
     start([])
     expect office.red.get("{path}/recipients").body == final
+  })
+}
+
+// Pair is on the 5th, so News freezes with just c. Returns News's path.
+fn Office.freeze_news(self) -> Text {
+  _ = @book(@upload("a b"), at(5, "10:00"))
+  news = @path_of(@book(@upload("a b c"), at(5, "12:00")))
+  expect @red.post("{news}/freeze", "").status() == 200 and @includes(news) == `["c"]`
+  news
+}
+
+fn expect_frozen_conflict(reply: Reply, clear_time: Str) {
+  expect reply.status() == 409 and reply.text_at("error") == "frozen_conflict"
+  expect reply.text_at("clear_time") == clear_time and not reply.contains(`"offer"`)
+}
+
+test "a frozen list that would lose a recipient gets a clear time, and no offer" with scenarios {
+  with_server(() => {
+    office = open_office("tea")
+    news = office.freeze_news()
+    lone = office.path_of(office.book(office.upload("c"), at(20, "10:00")))
+    for accept_reduced in [false, true] {
+      refusal = move(office.red, news, at(20, "12:00"), accept_reduced)
+      expect_frozen_conflict(refusal, at(21, "10:00"))
+    }
+
+    expect move(office.red, news, at(21, "10:00"), accept_reduced: true).status() == 200
+    expect office.includes(news) == `["c"]` and office.includes(lone) == `["c"]`
+  })
+}
+
+test "a frozen list that would keep its recipients gets an offer that holds" with scenarios {
+  with_server(() => {
+    office = open_office("tea")
+    news = office.freeze_news()
+    _ = office.book(office.upload("a b"), at(20, "10:00"))
+    reduced = move(office.red, news, at(20, "12:00"))
+    expect reduced.status() == 409 and reduced.text_at("error") == "would_be_reduced"
+    expect reduced.int_at("offer.included") == 1 and reduced.int_at("offer.omitted") == 2
+    expect reduced.json_at("offer.takes_from") == "[]"
+    expect move(office.red, news, at(20, "12:00"), accept_reduced: true).status() == 200
+    expect office.includes(news) == `["c"]`
+  })
+}
+
+test "a whole frozen list moves in on a lower priority, and not on an equal one" with scenarios {
+  with_server(() => {
+    office = open_office("tea")
+    (lone, priority) = (office.upload("c"), each(3, 1))
+    frozen = office.path_of(office.book(lone, at(5, "10:00")))
+    expect office.red.post("{frozen}/freeze", "").status() == 200
+    second = office.path_of(office.book(lone, at(10, "10:00"), priority))
+    reply = move(office.red, frozen, at(10, "12:00"))
+    if priority == 3 {
+      expect_frozen_conflict(reply, at(11, "10:00"))
+    } else {
+      expect reply.status() == 200 and office.includes(second) == "[]"
+    }
   })
 }
