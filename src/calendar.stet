@@ -285,6 +285,20 @@ pub fn Calendar.move(edit self, id: Str, send_at: Moment, accept_reduced: Bool) 
   self = trial
 }
 
+// A move that fails with an offer works once that's accepted, and makes just the calendar that the
+// offer was read from. Only the prover runs this.
+pub fn Calendar.keeps_offer(take self, id: Str, send_at: Moment) -> ProofOnly<Bool> {
+  claim succeeds and result
+
+  @move(id, send_at, accept_reduced: false) catch failure {
+    Reduced(offered) = failure else return proof_only(true)
+    @move(id, send_at, accept_reduced: true)
+    return proof_only(identical(self, offered.trial))
+  }
+
+  proof_only(true)
+}
+
 // Fails with a FrozenConflict if only changing a frozen list could meet the new limits.
 pub fn Calendar.set_limits(edit self, limits: Limits) {
   claim if succeeds { @limits == limits and @is_shared_out() } else { identical(self, old self) }

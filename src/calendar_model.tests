@@ -53,6 +53,13 @@ fn move(edit calendar: Calendar, id: Str, at: Moment, accept_reduced: Bool) -> A
   :moved
 }
 
+// This doesn't ask the model, which could make the same empty offer.
+fn expect_holds(offered: Offered, take calendar: Calendar, id: Str, at: Moment) {
+  expect move(edit calendar, id, at, accept_reduced: true) == :moved
+  outcome = calendar.booking(id).outcome
+  expect outcome.included() == offered.included and outcome.omitted() == offered.omitted
+}
+
 fn take_step(edit plain: Model, edit calendar: Calendar, step: Step, id: Text) {
   match step {
     :book(list, delay, early, priority) => {
@@ -74,6 +81,7 @@ fn take_step(edit plain: Model, edit calendar: Calendar, step: Step, id: Text) {
     :move(n, delay, early, accept_reduced) => if plain.pick(n) is some(i) {
       at = plain.now + delay.length() - early.by
       answer = move(edit calendar, plain.entries[i].id, at, accept_reduced)
+      if answer is :reduced(offered) { expect_holds(offered, calendar, plain.entries[i].id, at) }
       expect answer == plain.move(i, at, accept_reduced)
     }
     :set_limits(gap, limit) => {
