@@ -1,13 +1,7 @@
 # Notes
 
 ## Open questions about the spec
-- **May a move change a frozen list?** Taken as no. Booking it again could, but rule 4 outranks that, so
-  it moves with the recipients and reasons that it froze with. If a new booking at that time would leave
-  out anyone whom it includes, it gets 409 `frozen_conflict`, even with `accept_reduced`.
-- **May a frozen booking move in on an open one of equal or higher priority, and take its recipients?**
-  Taken as no, since canceling and booking again couldn't. That's a `frozen_conflict` too.
-- **Does a list that was frozen with people left out need `accept_reduced` to move?** Taken as yes, even
-  to a clear time, since they're still left out.
+None.
 
 ## Rules that must always hold
 1. Nobody gets more than the weekly limit in any rolling week, whether the other mailings come
@@ -27,6 +21,8 @@
     held twice.
 11. Only a booking's own team or a manager moves it.
 12. Nothing that the service accepts leaves a client unable to fetch its due lists or go on booking.
+13. Accepting a move's offer, on the same calendar, works, and includes and omits as many people as the
+    offer said.
 
 ## Other rules
 - Limits don't reach across clients: the same identifier at two clients is two people. A client has one
@@ -64,6 +60,10 @@
 - A client's changes run one at a time, in order, and so do its offers and suggestions, in a line of
   their own. Each may take two minutes, with its wait. Fetching recipients waits, with the changes, only
   if it has to save.
+- A frozen booking moves with the recipients and reasons that it froze with. If it leaves anyone out, it
+  needs `accept_reduced`, even to a clear time.
+- A frozen booking can't move to where a new booking would leave out anyone whom it includes. So it can't
+  take recipients from an open one of equal or higher priority.
 - A refused move's offer compares it with the calendar as if the booking had been canceled, so its
   `takes_from` can name a booking that would only have gained those people by that.
 - To change a booking's priority, cancel it and book again. To change a list, upload a new one.

@@ -7,7 +7,7 @@ import uuid
 import server/http { Created, Reply, Request, Response, SignedIn }
 import server/verbs { Verbs }
 import ./access { Viewer }
-import ./calendar { Mailing, OutsideHours, Priority, Reduced, Refusal }
+import ./calendar { BreaksFreeze, Mailing, OutsideHours, Priority, Reduced, Refusal }
 import ./changes
 import ./offer
 import ./slots { Window }
@@ -212,6 +212,7 @@ fn move(caller: SignedIn<Text>, request: Request, client: Str, id: Str, wanted: 
     calendar.move(id, wanted.send_at.moment(), wanted.accept_reduced) catch failure {
       match failure {
         OutsideHours(it) => return outside_hours(it)
+        BreaksFreeze(it) => return frozen_conflict(it)
         Refusal(it) => fail refused(it)
         Reduced(it) => {
           message = if calendar.booking(id).status is :frozen {
@@ -244,12 +245,21 @@ fn would_be_reduced(message: Str, offer: OfferView) -> Response {
   http.json(409, json.encode(ReducedView { error: "would_be_reduced", message, offer }))
 }
 
-data OutsideView is Json { error: Text, message: Text, clear_time: Text }
+data OtherTimeView is Json { error: Text, message: Text, clear_time: Text }
+
+fn with_clear_time(code: Str, message: Str, clear_time: Moment) -> Response {
+  view = OtherTimeView { error: code, message, clear_time: views.in_bangkok(clear_time) }
+  http.json(409, json.encode(view))
+}
 
 fn outside_hours(refusal: OutsideHours) -> Response {
   message = "That's outside the client's sending hours. Book the clear time, or another inside."
-  clear_time = views.in_bangkok(refusal.clear_time)
-  http.json(409, json.encode(OutsideView { error: "outside_hours", message, clear_time }))
+  with_clear_time("outside_hours", message, refusal.clear_time)
+}
+
+fn frozen_conflict(refusal: BreaksFreeze) -> Response {
+  message = "Its list is frozen, and would lose recipients. Move it to a clear time, or cancel it."
+  with_clear_time("frozen_conflict", message, refusal.clear_time)
 }
 
 fn refused(refusal: Refusal) -> error.Error {
@@ -264,11 +274,5 @@ fn refused(refusal: Refusal) -> error.Error {
       )
     }
     :sent => error.conflict("That mailing has been sent.", code: "sent")
-    :frozen => {
-      error.conflict(
-        "Its list is frozen, and would lose recipients. Move it to a clear time, or cancel it.",
-        code: "frozen_conflict",
-      )
-    }
   }
 }

@@ -56,7 +56,7 @@ pub fn Booking.place(self) -> (Moment, Int) { (@mailing.send_at, @number) }
 // Of two bookings that contest a recipient, the one with the lower rank keeps them.
 fn Booking.rank(self) -> (Int, Int, Int) { (Int(@status), -@mailing.priority, @number) }
 
-pub type Refusal = no_such_list | in_the_past | over_quota | still_counts | sent | frozen
+pub type Refusal = no_such_list | in_the_past | over_quota | still_counts | sent
 
 // The time that was asked for is outside the sending hours.
 pub data OutsideHours { clear_time: Moment }
@@ -67,7 +67,10 @@ pub data FrozenConflict { booking: Text }
 // These bookings are unsent, and outside the hours. They're in the calendar's order.
 pub data HoursConflict { bookings: List<Text> }
 
-// A move would leave someone out. `trial` is the calendar that shows who.
+// At the time that was asked for, a frozen booking would lose someone whom it includes.
+pub data BreaksFreeze { clear_time: Moment }
+
+// A move would leave someone out. `trial` is the calendar that accepting it would make.
 pub data Reduced { trial: Calendar }
 
 pub type Calendar {
@@ -273,15 +276,16 @@ pub fn Calendar.move(edit self, id: Str, send_at: Moment, accept_reduced: Bool) 
 
   var trial = copy self
   trial.put_last(id, was.name, was.team, Mailing { ..was.mailing, send_at })
-  is_frozen = was.status is :frozen
-  breaks_freeze = is_frozen and was.outcome.count_lost(trial.booking(id).outcome) > 0
-  if is_frozen and not breaks_freeze {
+  if was.status is :frozen {
+    if was.outcome.count_lost(trial.booking(id).outcome) > 0 {
+      fail BreaksFreeze { clear_time: @without(id).clear_time(was.mailing.list_id, send_at) }
+    }
+
     trial.bookings[id] = Booking { ..trial.booking(id), status: :frozen, outcome: was.outcome }
     trial.reallocate()
   }
 
   if trial.booking(id).outcome.omitted() > 0 and not accept_reduced { fail Reduced { trial } }
-  if breaks_freeze { fail Refusal.frozen }
   self = trial
 }
 

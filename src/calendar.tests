@@ -143,8 +143,10 @@ test "a frozen list can't move to where a new booking would lose one of its reci
   if status is :frozen { calendar.freeze("rival") }
   if status is :sent { calendar.go_to(day(10)) }
   before = copy calendar.bookings
-  expect calendar.move("frozen", day(11), false) fails Reduced { .. }
-  expect calendar.move("frozen", day(11), true) fails :frozen
+  expect calendar.move("frozen", day(11), each(false, true)) fails BreaksFreeze {
+    clear_time: day(12),
+  }
+
   expect calendar.bookings == before
 }
 

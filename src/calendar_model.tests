@@ -1,6 +1,8 @@
 // Runs generated steps on a Calendar and on the model.
 import ./audience { Audience, Identifier }
-import ./calendar { Calendar, FrozenConflict, Mailing, OutsideHours, Reduced, Refusal }
+import ./calendar {
+  BreaksFreeze, Calendar, FrozenConflict, Mailing, OutsideHours, Reduced, Refusal,
+}
 import ./hours
 import ./model { Answer, Entry, Model, Offered, Span, Step, Suggested, WeeklyLimit }
 import ./offer
@@ -34,9 +36,9 @@ fn move(edit calendar: Calendar, id: Str, at: Moment, accept_reduced: Bool) -> A
     return match failure {
       Refusal(:sent) => :sent
       Refusal(:in_the_past) => :in_the_past
-      Refusal(:frozen) => :frozen
       Refusal(_) => panic("a move has no other refusal")
       OutsideHours(it) => :outside_hours(it.clear_time)
+      BreaksFreeze(it) => :frozen(it.clear_time)
       Reduced(it) => {
         booking = it.trial.booking(id)
         offered = offer.compare(calendar.without(id), it.trial, booking.mailing)

@@ -298,7 +298,14 @@ pub fn Model.cancel(edit self, i: Int) -> Bool {
 
 // How a move is answered. A clear time and the losses are those of the calendar without the
 // booking.
-pub type Answer = moved | sent | in_the_past | outside_hours(Moment) | reduced(Offered) | frozen
+pub type Answer =
+  | moved
+  | sent
+  | in_the_past
+  | outside_hours(Moment)
+  | reduced(Offered)
+  | frozen(Moment)
+
 pub data Offered { clear_time: Moment, included: Int, omitted: Int, losses: List<(Text, Int)> }
 
 // Cancels the booking and books it again. If it's frozen, that has to keep everyone whom it
@@ -318,7 +325,8 @@ pub fn Model.move(edit self, i: Int, at: Moment, accept_reduced: Bool) -> Answer
   tried.book(wanted)
   last = canceled.entries.size
   keeps_all = persons.all(it => not was.gets.contains(it) or tried.entries[last].gets.contains(it))
-  if was.is_frozen and keeps_all {
+  if was.is_frozen {
+    if not keeps_all { return :frozen(canceled.clear_time(wanted)) }
     tried = copy canceled
     tried.book(Entry { ..was, at })
   }
@@ -333,7 +341,6 @@ pub fn Model.move(edit self, i: Int, at: Moment, accept_reduced: Bool) -> Answer
     })
   }
 
-  if was.is_frozen and not keeps_all { return :frozen }
   self = tried
   :moved
 }

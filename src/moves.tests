@@ -119,7 +119,7 @@ test "a list that was handed out as final is the same wherever it's moved" with 
     (final, before) = (office.red.get("{path}/recipients").body, office.calendar())
 
     // Booking it again on the 20th would gain a, and lose b.
-    expect move(office.red, path, march(20)).text_at("error") == "would_be_reduced"
+    expect move(office.red, path, march(20)).text_at("error") == "frozen_conflict"
     refusal = move(office.red, path, march(20), accept_reduced: true)
     expect refusal.status() == 409 and refusal.text_at("error") == "frozen_conflict"
     expect refusal.text_at("message").contains("frozen")

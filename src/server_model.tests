@@ -46,7 +46,7 @@ fn answer_of(reply: Reply) -> Answer {
   match (reply.status(), reply.text_at("error")[..]) {
     (409, "sent") => :sent
     (400, "in_the_past") => :in_the_past
-    (409, "frozen_conflict") => :frozen
+    (409, "frozen_conflict") => :frozen(json.decode<Moment>(reply.json_at("clear_time")))
     (409, "outside_hours") => :outside_hours(json.decode<Moment>(reply.json_at("clear_time")))
     (409, "would_be_reduced") => {
       losses = json.decode<List<Loss>>(reply.json_at("offer.takes_from"))
