@@ -1,6 +1,7 @@
+import json
 import tasks
 import server/scenarios { day, move_clock, power_loss, set_disk_fault, start, wait }
-import ./scenes { march, open_office, with_server }
+import ./scenes { Office, march, open_office, with_server }
 
 test "a booking is answered in Bangkok's time" with scenarios {
   with_server(() => {
@@ -147,6 +148,56 @@ test "a list that was handed out as final stays so if the clock is set back" wit
     expect office.book(list, march(2), 5).int_at("included") == 0
     expect office.red.get("{path}/recipients").body == sent.body
     expect office.red.delete(path).text_at("error") == "sent"
+  })
+}
+
+// Books that list for the 5th at 17:00, freezes it, and sets the clock to 17:05.
+fn Office.freeze_until_due(self, list: Str) -> Text {
+  path = @path_of(@book(list, "2027-03-05T17:00:00+07:00"))
+  expect @red.post("{path}/freeze", "").status() == 200
+  move_clock(day * 4 + 65m)
+  path
+}
+
+test "a frozen list that was fetched after its time stays sent if the clock is set back"
+    with scenarios {
+  with_server(() => {
+    office = open_office("tea")
+    lone = office.upload("c")
+    path = office.freeze_until_due(lone)
+    sent = office.red.get("{path}/recipients")
+    expect sent.json_at("is_final") == "true" and sent.json_at("included") == `["c"]`
+
+    move_clock(-10m)
+    if each(false, true) {
+      power_loss()
+      start([])
+    }
+
+    expect office.red.get(path).text_at("status") == "sent"
+    for refusal in [scenes.move(office.red, path, march(20)), office.red.delete(path)] {
+      expect refusal.status() == 409 and refusal.text_at("error") == "sent"
+    }
+
+    body = json.object()
+      .put("name", "Sale")
+      .put("list", lone)
+      .put("send_at", "2027-03-05T19:00:00+07:00")
+    again = office.red.post("{office.path}/bookings", body.finish())
+    expect again.status() == 409 and again.text_at("error") == "would_be_reduced"
+  })
+}
+
+test "a frozen list is handed out after its time, whatever is wrong with the disk" with scenarios {
+  with_server(() => {
+    office = open_office("tea")
+    path = office.freeze_until_due(office.upload("c"))
+    set_disk_fault(each(:full, :error, :slow(3m)), optional: true)
+    planner = office.red.with_timeout(1h)
+    for sent in tasks.map_index(3, _ => planner.get("{path}/recipients")) {
+      expect sent.status() == 200
+      expect sent.json_at("is_final") == "true" and sent.json_at("included") == `["c"]`
+    }
   })
 }
 
