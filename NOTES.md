@@ -23,6 +23,8 @@ None.
 12. Nothing that the service accepts leaves a client unable to fetch its due lists or go on booking.
 13. Accepting a move's offer, on the same calendar, works, and includes and omits as many people as the
     offer said.
+14. A booking whose recipients were fetched after its time, while the service could save, stays sent
+    whatever the clock does.
 
 ## Other rules
 - Limits don't reach across clients: the same identifier at two clients is two people. A client has one
@@ -54,9 +56,10 @@ None.
 - A booking counts as sent from its sending time on, and can't be canceled or moved after that, even to
   the time that it has. A frozen one can be before then, so its team must also stop or move the mailing.
   Nothing can be unfrozen.
-- That a booking is sent is saved with the client's next calendar change, or when an open booking's
-  recipients are fetched after its time. Setting the machine's clock back undoes only what isn't saved.
-  If the server can't save, that fetch fails, so freeze ahead of time what mustn't be late.
+- That a booking is sent is saved with the client's next calendar change, or when its recipients are
+  fetched after its time. Setting the machine's clock back undoes only what isn't saved. If the server
+  can't save, an open booking's fetch fails and a frozen one's doesn't, so freeze ahead of time what has
+  to go out. Both wait for a disk that's slow.
 - A client's changes run one at a time, in order, and so do its offers and suggestions, in a line of
   their own. Each may take two minutes, with its wait. Fetching recipients waits, with the changes, only
   if it has to save.

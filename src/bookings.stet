@@ -2,6 +2,7 @@
 import error
 import format
 import json { Json }
+import tasks
 import time { Date, Timestamp }
 import uuid
 import server/http { Created, Reply, Request, Response, SignedIn }
@@ -57,10 +58,12 @@ fn show(caller: SignedIn<Text>, request: Request, client: Str, id: Str) -> Booki
 data RecipientsView is Json { is_final: Bool, split: format.Flat<SplitView> }
 
 fn recipients(caller: SignedIn<Text>, request: Request, client: Str, id: Str) -> RecipientsView {
-  changes.freeze_if_due(caller, client, id)
-  database.read(request, state => {
+  changes.save_if_sent(caller, client, id)
+
+  // That may have used up the request's time, and the list still has to be handed out.
+  tasks.uncanceled(changes.time_limit, () => database.read(request, state => {
     recipients_of(state, access.viewer_for(state, caller, client), id)
-  })
+  }))
 }
 
 fn recipients_of(state: State, viewer: Viewer, id: Text) -> RecipientsView {

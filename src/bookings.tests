@@ -188,6 +188,30 @@ test "a frozen list that was fetched after its time stays sent if the clock is s
   })
 }
 
+test "a list stays sent if the clock is set back while its fetch waits" with scenarios {
+  with_server(() => {
+    office = open_office("tea")
+    list = office.upload("a")
+    path = office.path_of(office.book(list, "{Moment.from_ms(scenarios.checkpoint().at) + 2s}"))
+    if each(false, true) { expect office.red.post("{path}/freeze", "").status() == 200 }
+
+    set_disk_fault(:slow(4s))
+    _ = tasks.map_index(3, i => match i {
+      0 => { expect office.book(list, march(20)).status() == 201 }
+      1 => {
+        wait(3s)
+        expect office.blue.get("{path}/recipients").json_at("is_final") == "true"
+      }
+      else => {
+        wait(3500ms)
+        move_clock(-10m)
+      }
+    })
+
+    expect office.red.get(path).text_at("status") == "sent"
+  })
+}
+
 test "a frozen list is handed out after its time, whatever is wrong with the disk" with scenarios {
   with_server(() => {
     office = open_office("tea")

@@ -12,9 +12,11 @@ import ./access { Viewer }
 import ./calendar { Booking, Calendar }
 import ./state { Client, database, Seat, State }
 
+pub const time_limit = 120s
+
 // For the routes that work out a calendar, or wait for one that does. These fit one that's at all
 // of its quotas.
-pub const limits_for_work = http.Options { cpu: 60s, time_limit: 120s, memory: 2 << 30 }
+pub const limits_for_work = http.Options { cpu: 60s, time_limit, memory: 2 << 30 }
 
 // Each client has these two lines, and each line runs one request at a time.
 pub type Line = changes | offers
@@ -223,22 +225,26 @@ fn attempt(caller: SignedIn<Text>, request: Request, client: Str, decide: Decide
   })
 }
 
-// Saves an open booking as sent if its time has come. Going by the clock alone, it would reopen if
-// the clock were set back.
-pub fn freeze_if_due(caller: SignedIn<Text>, client: Str, id: Str) {
+// Saves a booking as sent if its time has come. Going by the clock alone, it would be unsent again
+// if the clock were set back.
+pub fn save_if_sent(caller: SignedIn<Text>, client: Str, id: Str) {
   saved = database.state()
   booking = access.viewer_for(saved, caller, client).booking(saved, id)
-  if booking.status is not :open or booking.status_at(clock_now()) is :open { return }
+  if booking.status_at(clock_now()) == booking.status { return }
 
   in_turn(caller, client, () => {
     database.change(caller, (state, tx) => {
       tx.allow_when_full()
       viewer = access.viewer_for(state, caller, client)
+      now = max(tx.now, booking.mailing.send_at)  // The clock may have gone back during the wait.
 
       // Loading a calendar marks what's due, and shares out nothing, so this plan is quick.
-      plan_change(state, viewer, tx.now, (_, _) => http.empty(204)).save(edit state, viewer)
+      plan_change(state, viewer, now, (_, _) => http.empty(204)).save(edit state, viewer)
     })
-  })
+  }) catch failure {
+    // A frozen list is final already, so it's handed out even if nothing can be saved.
+    if booking.status is :open { fail failure }
+  }
 }
 
 // A booking of the list could be planned and not yet saved, so deleting it takes a turn too.

@@ -23,12 +23,12 @@ import ./state { admin_role, database }
 claim never uses private_rows.read_as except [access.viewer_for, state.State.rules]
 
 // Every change to a client's calendar waits for its turn, so nothing else may take one.
-claim never uses changes.in_turn except [changes.change, changes.freeze_if_due, changes.remove_list]
+claim never uses changes.in_turn except [changes.change, changes.save_if_sent, changes.remove_list]
 
 // Raising a client's revision spoils any plan that's under way, so it's done only in a turn.
 claim never uses state.Client.revised except [
   changes.change,
-  changes.freeze_if_due,
+  changes.save_if_sent,
   changes.remove_list,
 ]
 
