@@ -61,8 +61,8 @@ None.
   can't save, an open booking's fetch fails and a frozen one's doesn't, so freeze ahead of time what has
   to go out. Both wait for a disk that's slow.
 - A client's changes run one at a time, in order, and so do its offers and suggestions, in a line of
-  their own. Each may take two minutes, with its wait. Fetching recipients waits, with the changes, only
-  if it has to save.
+  their own. Each may take two minutes, with its wait. Fetching recipients waits only if it has to
+  save, and then only for the change at the front of the line. It makes no change fail.
 - A frozen booking moves with the recipients and reasons that it froze with. If it leaves anyone out, it
   needs `accept_reduced`, even to a clear time.
 - A frozen booking can't move to where a new booking would leave out anyone whom it includes. So it can't

@@ -18,8 +18,10 @@ pub const time_limit = 120s
 // of its quotas.
 pub const limits_for_work = http.Options { cpu: 60s, time_limit, memory: 2 << 30 }
 
-// Each client has these two lines, and each line runs one request at a time.
-pub type Line = changes | offers
+// Each client has these lines, and each line runs one request at a time. A change joins `turns`
+// only from the front of `changes`, and a fetch goes straight there, so at most one change is ahead
+// of it.
+pub type Line = changes | turns | offers
 
 pub type Queues { by_line: Map<(Text, Line), Semaphore> = Map() }
 pub locked port Turns = Queues { handle }
@@ -53,7 +55,16 @@ fn in_line<R: Any>(
 
 // Calls `f` while no other request is changing this client's calendar.
 fn in_turn<R: Any>(caller: SignedIn<Text>, client: Str, f: fn() -> R fails error.Error) -> R {
-  in_line(caller, client, :changes, f)
+  in_line(caller, client, :turns, f)
+}
+
+// The same, once the changes that were asked for earlier are done.
+fn after_other_changes<R: Any>(
+  caller: SignedIn<Text>,
+  client: Str,
+  f: fn() -> R fails error.Error,
+) -> R {
+  in_line(caller, client, :changes, () => in_turn(caller, client, f))
 }
 
 // Offers and suggestions save nothing, and wait only so that a client can't have many in memory at
@@ -192,7 +203,7 @@ pub type Decide = pure fn(Viewer, edit Calendar) -> Response fails error.Error
 const max_attempts = 3
 
 pub fn change(caller: SignedIn<Text>, request: Request, client: Str, decide: Decide) -> Response {
-  in_turn(caller, client, () => {
+  after_other_changes(caller, client, () => {
     for _ in 0..max_attempts {
       return attempt(caller, request, client, decide) catch failure {
         if failure.code == "out_of_date" { continue }
@@ -225,14 +236,21 @@ fn attempt(caller: SignedIn<Text>, request: Request, client: Str, decide: Decide
   })
 }
 
+fn saved_booking(caller: SignedIn<Text>, client: Str, id: Str) -> Booking {
+  state = database.state()
+  access.viewer_for(state, caller, client).booking(state, id)
+}
+
 // Saves a booking as sent if its time has come. Going by the clock alone, it would be unsent again
 // if the clock were set back.
 pub fn save_if_sent(caller: SignedIn<Text>, client: Str, id: Str) {
-  saved = database.state()
-  booking = access.viewer_for(saved, caller, client).booking(saved, id)
+  booking = saved_booking(caller, client, id)
   if booking.status_at(clock_now()) == booking.status { return }
 
   in_turn(caller, client, () => {
+    // An earlier turn may have saved it, and saving again would hold up the changes for nothing.
+    if saved_booking(caller, client, id).status is :sent { return }
+
     database.change(caller, (state, tx) => {
       tx.allow_when_full()
       viewer = access.viewer_for(state, caller, client)
@@ -249,7 +267,7 @@ pub fn save_if_sent(caller: SignedIn<Text>, client: Str, id: Str) {
 
 // A booking of the list could be planned and not yet saved, so deleting it takes a turn too.
 pub fn remove_list(caller: SignedIn<Text>, request: Request, client: Str, id: Str) -> Response {
-  in_turn(caller, client, () => database.write(request, caller, (state, _) => {
+  after_other_changes(caller, client, () => database.write(request, caller, (state, _) => {
     viewer = access.viewer_for(state, caller, client)
     viewer.require_team(viewer.list(state, id).team)
     if viewer.bookings(state).any(((_, booking)) => booking.mailing.list_id == id) {

@@ -25,6 +25,9 @@ claim never uses private_rows.read_as except [access.viewer_for, state.State.rul
 // Every change to a client's calendar waits for its turn, so nothing else may take one.
 claim never uses changes.in_turn except [changes.change, changes.save_if_sent, changes.remove_list]
 
+// Only a fetch may go ahead of the changes that are waiting.
+claim never uses changes.in_turn except [changes.after_other_changes, changes.save_if_sent]
+
 // Raising a client's revision spoils any plan that's under way, so it's done only in a turn.
 claim never uses state.Client.revised except [
   changes.change,
