@@ -1,3 +1,5 @@
+import tasks
+
 fn hour(n: Int) -> Moment { Moment.epoch() + 1h * n }
 
 fn inbox_at(hours: [Int]) -> Inbox {
@@ -52,4 +54,24 @@ test "a clear time suits everyone, even those who had room earlier" {
   expect first_clear_time(inboxes, daily_gap, hours.always, hour(90)) == hour(164)
   expect first_clear_time(inboxes, daily_gap, hours.always, hour(76)) == hour(76)
   expect first_clear_time([inbox_at([200, 300])], two_a_week, hours.always, hour(133)) == hour(368)
+}
+
+// A test's CPU time is counted in calls and loop passes, so it's the same on any machine.
+fn clear_time_within(cpu: Duration, inboxes: [Inbox], limits: Limits) -> Moment {
+  tasks.isolated(limits: tasks.Limits { cpu: :total(cpu) }, () => {
+    first_clear_time(inboxes, limits, hours.always, hour(0))
+  })
+}
+
+// The owner's case, with 10 people a day in place of 271. A weekly mailing to everyone leaves out
+// those who get one within the gap.
+test "a clear time is as quick if the first people on the list are mailed last" {
+  usual = Limits { min_gap_minutes: 24 * 60, weekly_limit: 3 }
+  var inboxes = List.filled_by(9_200, n => inbox_at([n / 10 * 24]))
+  for edit inbox in inboxes {
+    for n in 0..78 { _ = inbox.admit(usual, hour(n * 168 + 12)) }
+  }
+
+  if each(false, true) { inboxes.reverse() }
+  expect clear_time_within(100ms, inboxes, usual) == hour(920 * 24)
 }
