@@ -1,3 +1,4 @@
+import random
 import tasks
 
 fn hour(n: Int) -> Moment { Moment.epoch() + 1h * n }
@@ -74,4 +75,26 @@ test "a clear time is as quick if the first people on the list are mailed last" 
 
   if each(false, true) { inboxes.reverse() }
   expect clear_time_within(100ms, inboxes, usual) == hour(920 * 24)
+}
+
+// Each group's mail blocks the list until the next group's does, by one limit or the other. The
+// work may grow with the people and their mail, but not with those times the number of groups.
+test "a clear time takes work in proportion to the mail, in any order of people" {
+  var rng = random.new(each(0..8))
+  (groups, group_size, mailings) = (500 + rng.below(500), 1 + rng.below(20), 1 + rng.below(5))
+  (limits, step) =
+    each((daily_gap, 24), (Limits { min_gap_minutes: 0, weekly_limit: mailings }, 168))
+
+  var inboxes = List.filled_by(groups * group_size, n => {
+    inbox_at(List.filled(mailings, n / group_size * step))
+  })
+
+  match each(0..3) {
+    0 => inboxes.reverse()
+    1 => rng.shuffle(edit inboxes)
+    else => {}
+  }
+
+  cpu = 1us * inboxes.size * (1 + mailings)
+  expect clear_time_within(cpu, inboxes, limits) == hour(groups * step)
 }
