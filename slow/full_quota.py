@@ -6,49 +6,12 @@ Usage: slow/full_quota.py PROGRAM [PORT]
 """
 import datetime
 import hashlib
-import json
-import os
 import random
-import subprocess
-import sys
 import tempfile
-import time
-import urllib.error
-import urllib.request
 
-PROGRAM = sys.argv[1]
-PORT = sys.argv[2] if len(sys.argv) > 2 else "8099"
-ADMIN = {"name": "root", "password": "a long password"}
+from harness import call, log_in, print_times, start
+
 LIST_SIZE, LISTS, BOOKINGS = 250_000, 20, 80
-token = ""
-slowest = {}
-
-
-def call(label, method, path, body=None, status=200):
-    request = urllib.request.Request(f"http://127.0.0.1:{PORT}{path}", method=method)
-    if token:
-        request.add_header("authorization", f"Bearer {token}")
-    if body is not None:
-        request.add_header("content-type", "application/json")
-        request.data = json.dumps(body).encode()
-    began = time.monotonic()
-    try:
-        reply = urllib.request.urlopen(request, timeout=150)
-    except urllib.error.HTTPError as refusal:
-        reply = refusal
-    text = reply.read()
-    slowest[label] = max(slowest.get(label, 0), time.monotonic() - began)
-    assert reply.status == status, (label, reply.status, text[:300])
-    return json.loads(text) if text else None
-
-
-def start(data):
-    settings = {"PORT": PORT, "DATA": data, "ADMIN_NAME": ADMIN["name"], "ADMIN_PASSWORD": ADMIN["password"]}
-    began = time.monotonic()
-    server = subprocess.Popen([PROGRAM], env=os.environ | settings, stdout=subprocess.PIPE)
-    assert server.stdout.readline(), "the server didn't start"
-    slowest["start"] = time.monotonic() - began
-    return server
 
 
 def mailing(list_id, days, **more):
@@ -121,7 +84,7 @@ def fill_and_use():
 with tempfile.TemporaryDirectory() as folder:
     server = start(folder)
     try:
-        token = call("log in", "POST", "/login", ADMIN)["token"]
+        log_in()
         client, calendar = fill_and_use()
         with open(f"/proc/{server.pid}/status") as status_file:
             print(*(line for line in status_file if line.startswith("VmHWM")), end="")
@@ -132,5 +95,4 @@ with tempfile.TemporaryDirectory() as folder:
         suggest_on_a_busy_month()
     finally:
         server.kill()
-        for label, seconds in slowest.items():
-            print(f"{label:20}{seconds:6.2f} s")
+        print_times()
