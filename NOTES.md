@@ -11,7 +11,8 @@ None.
 4. A frozen list never changes, nor does any that was handed out as final, whatever the clock does.
 5. Everyone on a booking's list is either included or omitted with a reason, exactly once. The reason is
    true while the booking is open, and is kept as it was once that's frozen.
-6. A clear time is inside the client's sending hours, and costs no mailing any recipient.
+6. A clear time is inside the client's sending hours, and a mailing at that time costs no mailing any
+   recipient. In a move, leaving the old time may share recipients out afresh, just as canceling does.
 7. Only a client's own people see or change its data, and only its managers set its limits and hours.
 8. No unsent booking is outside its client's sending hours, even when a booking and new hours arrive
    together.
@@ -20,7 +21,8 @@ None.
 10. A move happens whole or not at all. A refused one changes nothing, and no booking is ever lost or
     held twice.
 11. Only a booking's own team or a manager moves it.
-12. Nothing that the service accepts leaves a client unable to fetch its due lists or go on booking.
+12. Nothing that the service accepts leaves a client unable to fetch its due lists, or to go on booking
+    within its quotas.
 13. Accepting a move's offer, on the same calendar, works, and includes and omits as many people as the
     offer said.
 14. A booking whose recipients were fetched after its time, while the service could save, stays sent

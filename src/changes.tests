@@ -243,6 +243,20 @@ test "a repeat of a move gets its first response, and doesn't undo a later one" 
   })
 }
 
+test "a repeat of a refused move is judged afresh, and needs the caller's seat" with scenarios {
+  with_server(() => {
+    office = open_office("tea")
+    list = office.upload("a")
+    (path, rival) = (office.path_of(office.book(list, march(10))), office.book(list, march(20)))
+    planner = office.red.with_header("idempotency-key", "k")
+    expect move(planner, path, march(20)).text_at("error") == "would_be_reduced"
+    expect office.manager.delete(office.path_of(rival)).status() == 204
+    expect move(planner, path, march(20)).status() == 200
+    expect office.manager.delete("{office.path}/people/tea-red").status() == 204
+    expect move(planner, path, march(20)).status() == 404
+  })
+}
+
 test "a list that needs no saving is fetched without waiting for other changes" with scenarios {
   with_server(() => {
     office = open_office("tea")
