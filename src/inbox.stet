@@ -135,8 +135,9 @@ pub fn first_clear_time(
   var at = hours.first_from(earliest)
   for inbox in inboxes {
     loop {
-      // No time so far would have done.
       invariant at >= earliest and is_inside(hours, at)
+
+      // No time so far would have done.
       invariant is_blocked(inboxes, limits, hours, earliest, at)
 
       reason = inbox.obstacle(limits, at) else break
@@ -156,8 +157,7 @@ pub fn first_clear_time(
   // booking, so this goes through everyone's mail in order of time.
   spans = spans_of_all(inboxes, limits).sorted_by(it => it.after)
   for done, span in spans {
-    invariant at >= earliest and is_inside(hours, at)
-    invariant is_blocked(inboxes, limits, hours, earliest, at)
+    // A jump can't land in an earlier span, since the time that it leaves was past their ends.
     invariant every it in spans[..done] { not is_in_span(at, it) }
 
     if span.after < at.micros() < span.before {
