@@ -1,13 +1,13 @@
 import json
 import tasks
 import server/scenarios { day, move_clock, power_loss, set_disk_fault, start, wait }
-import ./scenes { Office, march, open_office, with_server }
+import ./scenes { Office, march_2027, open_office, with_server }
 
 test "a booking is answered in Bangkok's time" with scenarios {
   with_server(() => {
     office = open_office("tea")
     booked = office.book(office.upload("a b"), "2027-03-09T20:00:00Z")
-    expect booked.status() == 201 and booked.text_at("send_at") == "2027-03-10T03:00:00+07:00"
+    expect booked.status() == 201 and booked.text_at("send_at") == march_2027(10, "03:00")
     expect booked.int_at("included") == 2 and booked.text_at("team") == "red"
     expect office.blue.get(office.path_of(booked)).body == booked.body
   })
@@ -16,8 +16,8 @@ test "a booking is answered in Bangkok's time" with scenarios {
 test "a higher priority takes the contested recipients from an earlier booking" with scenarios {
   with_server(() => {
     office = open_office("tea")
-    low = office.book(office.upload("a b c"), march(10), 1)
-    high = office.book(office.upload("c d"), march(10), 5)
+    low = office.book(office.upload("a b c"), march_2027(10), 1)
+    high = office.book(office.upload("c d"), march_2027(10), 5)
     expect high.int_at("included") == 2
     now = office.red.get(office.path_of(low))
     expect now.int_at("included") == 2 and now.int_at("omitted") == 1
@@ -28,16 +28,17 @@ test "the calendar is in order of time, and can be narrowed" with scenarios {
   with_server(() => {
     office = open_office("tea")
     list = office.upload("a")
-    for date in [20, 2, 10] { _ = office.book(list, march(date)) }
+    for date in [20, 2, 10] { _ = office.book(list, march_2027(date)) }
     wait(day)
 
     all = office.blue.get("{office.path}/bookings")
-    expect [0, 1, 2].map(i => all.text_at("bookings.{i}.send_at")) == [2, 10, 20].map(march)
+    expect [0, 1, 2].map(i => all.text_at("bookings.{i}.send_at"))
+      == [2, 10, 20].map(date => march_2027(date))
     expect all.text_at("bookings.0.status") == "sent" and all.text_at("bookings.1.status") == "open"
 
     period = "from=2027-03-10T03:00:00Z&before=2027-03-20T03:00:00Z"
     some_days = office.blue.get("{office.path}/bookings?{period}")
-    expect some_days.int_at("bookings.size") == 1 and some_days.contains(march(10))
+    expect some_days.int_at("bookings.size") == 1 and some_days.contains(march_2027(10))
   })
 }
 
@@ -45,11 +46,11 @@ test "a booking needs one of the client's lists, and a future time with an offse
   with_server(() => {
     office = open_office("tea")
     list = office.upload("a")
-    expect office.book(open_office("silk").upload("a"), march(10)).text_at("error")
+    expect office.book(open_office("silk").upload("a"), march_2027(10)).text_at("error")
       == "no_such_list"
-    expect office.book(list, march(1)).text_at("error") == "in_the_past"
+    expect office.book(list, march_2027(1)).text_at("error") == "in_the_past"
     expect office.book(list, "2027-03-10T10:00:00").status() == 400
-    expect office.book(list, march(10), 6).status() == 400
+    expect office.book(list, march_2027(10), 6).status() == 400
     expect office.red.get("{office.path}/bookings").int_at("bookings.size") == 0
   })
 }
@@ -58,7 +59,7 @@ test "a list can't be deleted while a booking uses it" with scenarios {
   with_server(() => {
     office = open_office("tea")
     list = office.upload("a")
-    _ = office.book(list, march(10))
+    _ = office.book(list, march_2027(10))
     expect office.red.delete("{office.path}/lists/{list}").text_at("error") == "list_in_use"
   })
 }
@@ -66,11 +67,11 @@ test "a list can't be deleted while a booking uses it" with scenarios {
 test "each person who is left out has a reason" with scenarios {
   with_server(() => {
     office = open_office("tea")
-    _ = office.book(office.upload("near"), "2027-03-10T18:00:00+07:00")
+    _ = office.book(office.upload("near"), march_2027(10, "18:00"))
     busy = office.upload("busy")
-    for date in [6, 8, 12] { _ = office.book(busy, march(date)) }
+    for date in [6, 8, 12] { _ = office.book(busy, march_2027(date)) }
 
-    booked = office.book(office.upload("near free busy"), march(10))
+    booked = office.book(office.upload("near free busy"), march_2027(10))
     reply = office.blue.get("{office.path_of(booked)}/recipients")
     expect reply.json_at("is_final") == "false" and reply.json_at("included") == `["free"]`
     expect reply.int_at("omitted.size") == 2
@@ -107,7 +108,7 @@ test "only its team or a manager freezes or cancels a booking" with scenarios {
     office = open_office("tea")
     list = office.upload("a")
     for allowed in [office.red, office.manager] {
-      path = office.path_of(office.book(list, march(10)))
+      path = office.path_of(office.book(list, march_2027(10)))
       expect office.blue.post("{path}/freeze", "").status() == 403
       expect office.blue.delete(path).status() == 403
       expect allowed.post("{path}/freeze", "").text_at("status") == "frozen"
@@ -122,13 +123,13 @@ test "a list freezes at its sending time, and stays so if the clock is set back"
   with_server(() => {
     office = open_office("tea")
     list = office.upload("a")
-    path = office.path_of(office.book(list, march(2), 1))
+    path = office.path_of(office.book(list, march_2027(2), 1))
     move_clock(day)
-    expect office.book(list, "2027-03-02T20:00:00+07:00", 5).int_at("included") == 0
+    expect office.book(list, march_2027(2, "20:00"), 5).int_at("included") == 0
     expect office.red.delete(path).text_at("error") == "sent"
 
     move_clock(-day)
-    expect office.book(list, march(2), 5).int_at("included") == 0
+    expect office.book(list, march_2027(2), 5).int_at("included") == 0
     expect office.red.get(path).int_at("included") == 1
   })
 }
@@ -137,7 +138,7 @@ test "a list that was handed out as final stays so if the clock is set back" wit
   with_server(() => {
     office = open_office("tea")
     list = office.upload("a")
-    path = office.path_of(office.book(list, march(2), 1))
+    path = office.path_of(office.book(list, march_2027(2), 1))
     move_clock(day)
     sent = office.red.get("{path}/recipients")
     expect sent.json_at("is_final") == "true" and sent.json_at("included") == `["a"]`
@@ -145,7 +146,7 @@ test "a list that was handed out as final stays so if the clock is set back" wit
     power_loss()
     start([])
     move_clock(-day)
-    expect office.book(list, march(2), 5).int_at("included") == 0
+    expect office.book(list, march_2027(2), 5).int_at("included") == 0
     expect office.red.get("{path}/recipients").body == sent.body
     expect office.red.delete(path).text_at("error") == "sent"
   })
@@ -153,7 +154,7 @@ test "a list that was handed out as final stays so if the clock is set back" wit
 
 // Books that list for the 5th at 17:00, freezes it, and sets the clock to 17:05.
 fn Office.freeze_until_due(self, list: Str) -> Text {
-  path = @path_of(@book(list, "2027-03-05T17:00:00+07:00"))
+  path = @path_of(@book(list, march_2027(5, "17:00")))
   expect @red.post("{path}/freeze", "").status() == 200
   move_clock(day * 4 + 65m)
   path
@@ -175,14 +176,12 @@ test "a frozen list that was fetched after its time stays sent if the clock is s
     }
 
     expect office.red.get(path).text_at("status") == "sent"
-    for refusal in [scenes.move(office.red, path, march(20)), office.red.delete(path)] {
+    for refusal in [scenes.move(office.red, path, march_2027(20)), office.red.delete(path)] {
       expect refusal.status() == 409 and refusal.text_at("error") == "sent"
     }
 
-    body = json.object()
-      .put("name", "Sale")
-      .put("list", lone)
-      .put("send_at", "2027-03-05T19:00:00+07:00")
+    body =
+      json.object().put("name", "Sale").put("list", lone).put("send_at", march_2027(5, "19:00"))
     again = office.red.post("{office.path}/bookings", body.finish())
     expect again.status() == 409 and again.text_at("error") == "would_be_reduced"
   })
@@ -197,7 +196,7 @@ test "a list stays sent if the clock is set back while its fetch waits" with sce
 
     set_disk_fault(:slow(4s))
     _ = tasks.map_index(3, i => match i {
-      0 => { expect office.book(list, march(20)).status() == 201 }
+      0 => { expect office.book(list, march_2027(20)).status() == 201 }
       1 => {
         wait(3s)
         expect office.blue.get("{path}/recipients").json_at("is_final") == "true"
@@ -228,8 +227,8 @@ test "a frozen list is handed out after its time, whatever is wrong with the dis
 test "while nothing can be saved, only a list that's already frozen is handed out" with scenarios {
   with_server(() => {
     office = open_office("tea")
-    open = office.path_of(office.book(office.upload("a"), march(2)))
-    frozen = office.path_of(office.book(office.upload("b"), march(2)))
+    open = office.path_of(office.book(office.upload("a"), march_2027(2)))
+    frozen = office.path_of(office.book(office.upload("b"), march_2027(2)))
     expect office.red.post("{frozen}/freeze", "").status() == 200
     move_clock(day)
 
@@ -247,7 +246,7 @@ test "a sent booking and its list can be deleted after 31 days" with scenarios {
   with_server(() => {
     office = open_office("tea")
     list = office.upload("a")
-    path = office.path_of(office.book(list, march(2)))
+    path = office.path_of(office.book(list, march_2027(2)))
     move_clock(day * 32)
     planner = scenes.log_in("tea-red")
     expect planner.delete(path).status() == 204

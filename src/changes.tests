@@ -1,7 +1,7 @@
 // Races, repeats and crashes.
 import json
 import server/scenarios { Reply, day, move_clock, power_loss, set_disk_fault, start, wait }
-import ./scenes { Office, booking_body, hours_body, march, move, open_office, with_server }
+import ./scenes { Office, booking_body, hours_body, march_2027, move, open_office, with_server }
 
 test "when several teams book the same slot at once, one gets it" with scenarios {
   with_server(() => {
@@ -10,7 +10,7 @@ test "when several teams book the same slot at once, one gets it" with scenarios
       json.object()
         .put("name", "Sale")
         .put("list", office.upload(people))
-        .put("send_at", march(10))
+        .put("send_at", march_2027(10))
         .finish()
     })
 
@@ -28,9 +28,12 @@ test "a freeze that races with a higher priority is answered with the list that'
   with_server(() => {
     office = open_office("tea")
     list = office.upload("a")
-    low = office.path_of(office.book(list, march(10), 1))
+    low = office.path_of(office.book(list, march_2027(10), 1))
     (frozen, high) = simulate(only: [], () => {
-      tasks.all(() => office.red.post("{low}/freeze", ""), () => office.book(list, march(10), 5))
+      tasks.all(
+        () => office.red.post("{low}/freeze", ""),
+        () => office.book(list, march_2027(10), 5),
+      )
     })
 
     expect frozen.int_at("included") + high.int_at("included") == 1
@@ -45,7 +48,7 @@ test "a list isn't both booked and deleted" with scenarios {
     statuses = simulate(
       only: [],
       () => tasks.all(
-        () => office.book(list, march(10)).status(),
+        () => office.book(list, march_2027(10)).status(),
         () => office.red.delete("{office.path}/lists/{list}").status(),
       ),
     )
@@ -61,7 +64,7 @@ test "of a booking and hours that leave it out, only one is accepted" with scena
     statuses = simulate(
       only: [],
       () => tasks.all(
-        () => office.book(list, march(10)).status(),
+        () => office.book(list, march_2027(10)).status(),
         () => office.set_hours(hours_body("wed", "11:00", "20:00")).status(),
       ),
     )
@@ -79,9 +82,9 @@ test "a booking that comes due while another is planned is worked out again" wit
   with_server(() => {
     office = open_office("tea")
     list = office.upload("a")
-    low = office.path_of(office.book(list, march(2), 1))
+    low = office.path_of(office.book(list, march_2027(2), 1))
     (high, _) = simulate(only: [], () => {
-      tasks.all(() => office.book(list, "2027-03-02T20:00:00+07:00", 5), () => move_clock(day))
+      tasks.all(() => office.book(list, march_2027(2, "20:00"), 5), () => move_clock(day))
     })
 
     expect high.int_at("included") + office.red.get(low).int_at("included") == 1
@@ -91,25 +94,25 @@ test "a booking that comes due while another is planned is worked out again" wit
 test "a booking that comes due while its move is planned is either moved or sent" with scenarios {
   with_server(() => {
     office = open_office("tea")
-    path = office.path_of(office.book(office.upload("a"), march(2)))
+    path = office.path_of(office.book(office.upload("a"), march_2027(2)))
     if each(true, false) { expect office.red.post("{path}/freeze", "").status() == 200 }
     (reply, _) = simulate(only: [], () => {
-      tasks.all(() => move(office.red, path, march(10)), () => move_clock(day))
+      tasks.all(() => move(office.red, path, march_2027(10)), () => move_clock(day))
     })
 
     saved = office.red.get(path)
     if reply.status() == 200 {
-      expect saved.body == reply.body and saved.text_at("send_at") == march(10)
+      expect saved.body == reply.body and saved.text_at("send_at") == march_2027(10)
     } else {
       expect reply.status() == 409 and reply.text_at("error") == "sent"
-      expect saved.text_at("send_at") == march(2)
+      expect saved.text_at("send_at") == march_2027(2)
     }
   })
 }
 
 fn book_once(office: Office, list: Str, i: Int) -> Reply {
   office.red.with_header("idempotency-key", "key-{i}")
-    .post("{office.path}/bookings", booking_body(list, march(10), 1 + i))
+    .post("{office.path}/bookings", booking_body(list, march_2027(10), 1 + i))
 }
 
 test "a repeat gets the first response, even though the request would now be refused"
@@ -119,7 +122,7 @@ test "a repeat gets the first response, even though the request would now be ref
     body = json.object()
       .put("name", "Sale")
       .put("list", office.upload("a"))
-      .put("send_at", march(2))
+      .put("send_at", march_2027(2))
       .finish()
     planner = office.red.with_header("idempotency-key", "k")
     first = planner.post("{office.path}/bookings", body)
@@ -158,15 +161,15 @@ test "when several bookings move to the same slot at once, one gets it" with sce
     office = open_office("tea")
     list = office.upload("a")
     dates = [5, 15, 20, 25]
-    paths = dates.map(date => office.path_of(office.book(list, march(date))))
+    paths = dates.map(date => office.path_of(office.book(list, march_2027(date))))
     statuses = simulate(only: [], () => tasks.map_index(4, i => {
-      move(if i % 2 == 0 { office.red } else { office.manager }, paths[i], march(10)).status()
+      move(if i % 2 == 0 { office.red } else { office.manager }, paths[i], march_2027(10)).status()
     }))
 
     expect statuses.sorted() == [200, 409, 409, 409]
     for i, path in paths {
       saved = office.red.get(path)
-      expect saved.text_at("send_at") == march(if statuses[i] == 200 { 10 } else { dates[i] })
+      expect saved.text_at("send_at") == march_2027(if statuses[i] == 200 { 10 } else { dates[i] })
       expect saved.int_at("included") == 1
     }
   })
@@ -175,10 +178,10 @@ test "when several bookings move to the same slot at once, one gets it" with sce
 test "a move doesn't bring back a booking that's being canceled" with scenarios {
   with_server(() => {
     office = open_office("tea")
-    path = office.path_of(office.book(office.upload("a"), march(10)))
+    path = office.path_of(office.book(office.upload("a"), march_2027(10)))
     statuses = simulate(only: [], () => {
       tasks.all(
-        () => move(office.red, path, march(11)).status(),
+        () => move(office.red, path, march_2027(11)).status(),
         () => office.manager.delete(path).status(),
       )
     })
@@ -191,16 +194,16 @@ test "a move doesn't bring back a booking that's being canceled" with scenarios 
 test "of a move and hours that leave it out, only one is accepted" with scenarios {
   with_server(() => {
     office = open_office("tea")
-    path = office.path_of(office.book(office.upload("a"), march(10)))
+    path = office.path_of(office.book(office.upload("a"), march_2027(10)))
     statuses = simulate(
       only: [],
       () => tasks.all(
-        () => move(office.red, path, march(11)).status(),
+        () => move(office.red, path, march_2027(11)).status(),
         () => office.set_hours(hours_body("wed", "09:00", "20:00")).status(),
       ),
     )
 
-    is_moved = office.red.get(path).text_at("send_at") == march(11)
+    is_moved = office.red.get(path).text_at("send_at") == march_2027(11)
     expect (statuses, is_moved) is ((200, 409), true) | ((409, 200), false)
   })
 }
@@ -209,14 +212,14 @@ test "whatever fails, a move happens whole or not at all" with scenarios {
   with_server(() => {
     office = open_office("tea")
     list = office.upload("a")
-    path = office.path_of(office.book(list, march(10), 5))
-    for date in [10, 20] { _ = office.book(list, march(date)) }
-    reply = simulate(() => move(office.red, path, march(20)))
+    path = office.path_of(office.book(list, march_2027(10), 5))
+    for date in [10, 20] { _ = office.book(list, march_2027(date)) }
+    reply = simulate(() => move(office.red, path, march_2027(20)))
 
     power_loss()
     start([])
     saved = office.red.get("{office.path}/bookings")
-    is_moved = office.red.get(path).text_at("send_at") == march(20)
+    is_moved = office.red.get(path).text_at("send_at") == march_2027(20)
     expect is_moved or reply.end is not :status(200)
     found = List.filled_by(saved.int_at("bookings.size"), i => {
       (saved.text_at("bookings.{i}.send_at"), saved.int_at("bookings.{i}.included"))
@@ -224,9 +227,9 @@ test "whatever fails, a move happens whole or not at all" with scenarios {
 
     expect found
       == if is_moved {
-        [(march(10), 1), (march(20), 0), (march(20), 1)]
+        [(march_2027(10), 1), (march_2027(20), 0), (march_2027(20), 1)]
       } else {
-        [(march(10), 1), (march(10), 0), (march(20), 1)]
+        [(march_2027(10), 1), (march_2027(10), 0), (march_2027(20), 1)]
       }
   })
 }
@@ -234,12 +237,12 @@ test "whatever fails, a move happens whole or not at all" with scenarios {
 test "a repeat of a move gets its first response, and doesn't undo a later one" with scenarios {
   with_server(() => {
     office = open_office("tea")
-    path = office.path_of(office.book(office.upload("a"), march(10)))
+    path = office.path_of(office.book(office.upload("a"), march_2027(10)))
     planner = office.red.with_header("idempotency-key", "k")
-    first = move(planner, path, march(11))
-    expect first.status() == 200 and move(office.manager, path, march(12)).status() == 200
-    expect move(planner, path, march(11)).body == first.body
-    expect office.red.get(path).text_at("send_at") == march(12)
+    first = move(planner, path, march_2027(11))
+    expect first.status() == 200 and move(office.manager, path, march_2027(12)).status() == 200
+    expect move(planner, path, march_2027(11)).body == first.body
+    expect office.red.get(path).text_at("send_at") == march_2027(12)
   })
 }
 
@@ -247,13 +250,14 @@ test "a repeat of a refused move is judged afresh, and needs the caller's seat" 
   with_server(() => {
     office = open_office("tea")
     list = office.upload("a")
-    (path, rival) = (office.path_of(office.book(list, march(10))), office.book(list, march(20)))
+    (path, rival) =
+      (office.path_of(office.book(list, march_2027(10))), office.book(list, march_2027(20)))
     planner = office.red.with_header("idempotency-key", "k")
-    expect move(planner, path, march(20)).text_at("error") == "would_be_reduced"
+    expect move(planner, path, march_2027(20)).text_at("error") == "would_be_reduced"
     expect office.manager.delete(office.path_of(rival)).status() == 204
-    expect move(planner, path, march(20)).status() == 200
+    expect move(planner, path, march_2027(20)).status() == 200
     expect office.manager.delete("{office.path}/people/tea-red").status() == 204
-    expect move(planner, path, march(20)).status() == 404
+    expect move(planner, path, march_2027(20)).status() == 404
   })
 }
 
@@ -261,8 +265,9 @@ test "a list that needs no saving is fetched without waiting for other changes" 
   with_server(() => {
     office = open_office("tea")
     list = office.upload("a")
-    [sent, frozen, open] = [2, 10, 20].map(date => office.path_of(office.book(list, march(date))))
-      else panic("there are three")
+    [sent, frozen, open] = [2, 10, 20].map(
+      date => office.path_of(office.book(list, march_2027(date)))
+    ) else panic("there are three")
 
     move_clock(day)
     expect office.red.post("{frozen}/freeze", "").status() == 200
@@ -270,7 +275,7 @@ test "a list that needs no saving is fetched without waiting for other changes" 
     set_disk_fault(:slow(1s))
     (booked_at, fetched_at) = tasks.all(
       () => tasks.map_index(8, _ => {
-        expect office.book(list, march(30)).status() == 201
+        expect office.book(list, march_2027(30)).status() == 201
         Clock.monotonic()
       }),
       () => {
@@ -295,7 +300,7 @@ test "a booking isn't refused because old lists are being deleted" with scenario
         () => tasks.map(old_lists, max_tasks: 4, id => {
           office.red.delete("{office.path}/lists/{id}").status()
         }),
-        () => List.filled_by(3, _ => office.book(list, march(10)).status()),
+        () => List.filled_by(3, _ => office.book(list, march_2027(10)).status()),
       ),
     )
 

@@ -1,5 +1,5 @@
 import server/scenarios { anonymous, as_user }
-import ./scenes { log_in, march, open_office, sign_up, with_server }
+import ./scenes { log_in, march_2027, open_office, sign_up, with_server }
 
 test "only the admin adds a client" with scenarios {
   with_server(() => {
@@ -45,8 +45,8 @@ test "only a manager sets the limits, and open bookings follow them" with scenar
     expect office.red.get(office.path).json_at("limits")
       == `{"min_gap_minutes":1440,"weekly_limit":3}`
     list = office.upload("a")
-    _ = office.book(list, march(10))
-    second = office.path_of(office.book(list, march(11)))
+    _ = office.book(list, march_2027(10))
+    second = office.path_of(office.book(list, march_2027(11)))
 
     strict = `{"min_gap_minutes":0,"weekly_limit":1}`
     expect office.red.put("{office.path}/limits", strict).status() == 403
@@ -63,7 +63,7 @@ test "limits that a frozen list would break are refused, and nothing changes" wi
   with_server(() => {
     office = open_office("tea")
     list = office.upload("a")
-    booked = [10, 11].map(date => office.book(list, march(date)))
+    booked = [10, 11].map(date => office.book(list, march_2027(date)))
     for it in booked {
       expect office.red.post("{office.path_of(it)}/freeze", "").status() == 200
     }

@@ -1,14 +1,8 @@
+import ./sample_inboxes { hour, inbox_at }
+
 type Hour = Int where 0 <= it <= 400
 type GapHours = Int where 0 <= it <= 200
 type WeeklyLimit = Int where 1 <= it <= 4
-
-fn hour(n: Int) -> Moment { Moment.epoch() + 1h * n }
-
-fn inbox_at(hours: [Hour]) -> Inbox {
-  var inbox = Inbox()
-  for n in hours { inbox.record(hour(n)) }
-  inbox
-}
 
 test "someone who is blocked for several reasons counts once" {
   limits = Limits { min_gap_minutes: 24 * 60, weekly_limit: 2 }

@@ -3,7 +3,7 @@
 import random
 import tasks
 import server/scenarios { Reply, checkpoint, set_disk_fault, wait }
-import ./scenes { Office, booking_body, hours_body, march, move, open_office, with_server }
+import ./scenes { Office, booking_body, hours_body, march_2027, move, open_office, with_server }
 
 // What a request got, and when.
 data Answered { reply: Reply, at: MonotonicTime }
@@ -19,16 +19,16 @@ fn in_a_second() -> Text { "{Moment.from_ms(checkpoint().at) + 1s}" }
 test "a list that's due doesn't wait behind moves that will be refused" with scenarios {
   with_server(() => {
     office = open_office("tea")
-    _ = office.book(office.upload("a"), march(4))
+    _ = office.book(office.upload("a"), march_2027(4))
     news = office.upload("a b")
-    frozen = office.path_of(office.book(news, march(4)))
+    frozen = office.path_of(office.book(news, march_2027(4)))
     expect office.red.post("{frozen}/freeze", "").status() == 200
     lone = office.path_of(office.book(office.upload("c"), in_a_second()))
 
     set_disk_fault(:slow(4s))
     answers = tasks.map_index(6, i => match i {
-      0 => after(0s, () => office.book(news, march(30)))
-      1..=4 => after(500ms, () => move(office.red, frozen, march(20)))
+      0 => after(0s, () => office.book(news, march_2027(30)))
+      1..=4 => after(500ms, () => move(office.red, frozen, march_2027(20)))
       else => after(2s, () => office.blue.get("{lone}/recipients"))
     })
 
@@ -58,13 +58,13 @@ data Waiting { change: Change, delay: Duration, list: Text, spare_list: Text, pa
 
 fn Waiting.send(self, office: Office) -> Reply {
   match @change {
-    :book => office.book(@list, march(20))
+    :book => office.book(@list, march_2027(20))
     :book_too_soon => {
-      body = booking_body(@list, march(10)).replace("true", "false")
+      body = booking_body(@list, march_2027(10)).replace("true", "false")
       office.red.post("{office.path}/bookings", body)
     }
     :freeze => office.red.post("{@path}/freeze", "")
-    :move => move(office.red, @path, march(20))
+    :move => move(office.red, @path, march_2027(20))
     :cancel => office.red.delete(@path)
     :set_limits => office.set_limits(1_440, 4)
     :set_hours => office.set_hours(hours_body("mon tue wed thu fri sat", "09:00", "20:00"))
@@ -84,7 +84,7 @@ test "due lists go before every change that's waiting, and make none of them fai
         change: Change.all[rng.below(Change.all.size)],
         delay: 100ms * (1 + rng.below(38)),
         spare_list: office.upload("spare"),
-        path: office.path_of(office.book(list, march(10))),
+        path: office.path_of(office.book(list, march_2027(10))),
         list,
       }
     })
@@ -98,7 +98,7 @@ test "due lists go before every change that's waiting, and make none of them fai
 
     set_disk_fault(:slow(4s))
     (running, (changed, fetched)) = tasks.all(
-      () => office.book(lone, march(30)),
+      () => office.book(lone, march_2027(30)),
       () => tasks.all(
         () => tasks.map(waiting, it => after(it.delay, () => it.send(office))),
         () => tasks.map(due, ((path, delay)) => {

@@ -9,7 +9,7 @@ import ./calendar { Booking, Mailing }
 import ./inbox { Reason }
 import ./main
 import ./outcome { Outcome }
-import ./scenes { Office, march, move, open_office }
+import ./scenes { Office, march_2027, move, open_office }
 import ./state { database, MailingList }
 
 // These people have each just had a mailing at a time of their own, from a list of ten.
@@ -104,7 +104,7 @@ test "999 bookings that each give thousands of reasons come due together" with s
     first = office.blue.get("{office.path}/bookings/{mailed}/recipients")
     expect first.status() == 200 and first.json_at("is_final") == "true"
     expect first.int_at("included.size") == 8_000 and first.int_at("omitted.size") == 9_000
-    expect office.book(office.upload("a b c"), march(5)).status() == 201
+    expect office.book(office.upload("a b c"), march_2027(5)).status() == 201
     expect office.set_limits(1_440, 4).status() == 200
   })
 }
@@ -114,16 +114,16 @@ test "999 bookings that each give thousands of reasons come due together" with s
 test "the largest changes that the quotas allow are saved" with scenarios {
   set_time_limit(10m)
   with_calendar(19_910, office => {
-    urgent = office.book("all", march(2), 5)
-    expect urgent.status() == 201 and office.book("0", march(5)).text_at("error") == "quota"
+    urgent = office.book("all", march_2027(2), 5)
+    expect urgent.status() == 201 and office.book("0", march_2027(5)).text_at("error") == "quota"
     path = office.path_of(urgent)
-    expect move(office.red, path, "2027-03-02T11:00:00+07:00", true).status() == 200
+    expect move(office.red, path, march_2027(2, "11:00"), true).status() == 200
     expect office.red.delete(path).status() == 204
     expect office.set_limits(0, 1).status() == 200
 
     // The first change after they come due saves them all as sent, whatever else it does.
     move_clock(2h)
-    expect office.book("0", march(20)).status() == 201
+    expect office.book("0", march_2027(20)).status() == 201
     power_loss()
     start(["FILL=no"])
     move_clock(-2h)

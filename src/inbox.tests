@@ -1,16 +1,6 @@
 import random
 import tasks
-
-fn hour(n: Int) -> Moment { Moment.epoch() + 1h * n }
-
-fn inbox_at(hours: [Int]) -> Inbox {
-  var inbox = Inbox {}
-  for n in hours { inbox.record(hour(n)) }
-  inbox
-}
-
-const daily_gap = Limits { min_gap_minutes: 24 * 60, weekly_limit: 100 }
-const two_a_week = Limits { min_gap_minutes: 0, weekly_limit: 2 }
+import ./sample_inboxes { daily_gap, hour, inbox_at, two_a_week }
 
 test "the gap applies on both sides, and exactly the gap is enough" {
   inbox = inbox_at([100])
@@ -64,7 +54,7 @@ fn clear_time_within(cpu: Duration, inboxes: [Inbox], limits: Limits) -> Moment 
   })
 }
 
-// The owner's case, with 10 people a day in place of 271. A weekly mailing to everyone leaves out
+// Ten different people are mailed on each of 920 days. A weekly mailing to everyone leaves out
 // those who get one within the gap.
 test "a clear time is as quick if the first people on the list are mailed last" {
   usual = Limits { min_gap_minutes: 24 * 60, weekly_limit: 3 }

@@ -4,7 +4,8 @@ import server/request_search
 import server/scenarios
 import server/two_worlds
 import ./scenes {
-  Office, add_planner, hours_body, log_in, march, move, open_office, search, sign_up, with_server,
+  Office, add_planner, hours_body, log_in, march_2027, move, open_office, search, sign_up,
+  with_server,
 }
 
 fn office_hours() -> Text {
@@ -20,9 +21,9 @@ fn set_up_customer(name: Str) -> Customer {
   expect office.set_hours(office_hours()).status() == 200
   _ = office.upload("{name}-a {name}-b")
   list = office.upload("{name}-b {name}-c")
-  booking = office.book(list, march(10)).text_at("id")
-  expect move(office.red, "{office.path}/bookings/{booking}", march(11)).status() == 200
-  asked = search(list, march(10), march(11)).put("instead_of", booking)
+  booking = office.book(list, march_2027(10)).text_at("id")
+  expect move(office.red, "{office.path}/bookings/{booking}", march_2027(11)).status() == 200
+  asked = search(list, march_2027(10), march_2027(11)).put("instead_of", booking)
   expect office.red.post("{office.path}/suggestions", asked.finish()).status() == 200
   spare = add_planner(office.manager, office.path, "{name}-spare", "red")
   removal = office.manager.new_request("DELETE", "{office.path}/people/{name}-spare", "")
@@ -62,11 +63,16 @@ test "another client can't tell that there's a booking" with scenarios {
 
     expect root.put("{silk.path}/people/ann", `{"role":"manager"}`).status() == 200
     expect silk.set_hours(office_hours()).status() == 200
-    _ = worlds.secretly(owner: root, outsiders: [ann], () => tea.book(tea.upload("a"), march(10)))
+    _ = worlds.secretly(
+      owner: root,
+      outsiders: [ann],
+      () => tea.book(tea.upload("a"), march_2027(10)),
+    )
     list = silk.upload("a")
-    expect silk.suggest(search(list, march(10), march(11))).text_at("suggestions.0.send_at")
-      == march(10)
-    expect silk.book(list, march(10)).int_at("included") == 1
+    expect silk.suggest(search(list, march_2027(10), march_2027(11)))
+        .text_at("suggestions.0.send_at")
+      == march_2027(10)
+    expect silk.book(list, march_2027(10)).int_at("included") == 1
   })
 }
 

@@ -1,91 +1,91 @@
-// Moving a booking on the server, with the owner's cases. The red team is CRM, and the blue is
-// Promo.
+// Moving a booking on the server.
 import json
 import time
 import server/scenarios { Reply, checkpoint, move_clock, power_loss, start }
-import ./march_2030 { at }
 import ./scenes {
-  Office, add_planner, booking_body, hours_body, log_in, march, move, open_office, with_server,
+  Office, add_planner, booking_body, hours_body, log_in, march_2027, march_2030, move, open_office,
+  with_server,
 }
 
 fn Office.includes(self, path: Str) -> Text { @red.get("{path}/recipients").json_at("included") }
 
 fn Office.calendar(self) -> Text { @red.get("{@path}/bookings").body }
 
-test "the owner's eight cases, in order" with scenarios {
+test "two teams' moves share recipients out afresh, and a refused one changes nothing"
+    with scenarios {
   with_server(() => {
     office = open_office("tea")
     crm = add_planner(office.manager, office.path, "crm", "CRM")
     promo = add_planner(office.manager, office.path, "promo", "Promo")
     expect office.set_hours(hours_body("mon tue wed thu fri", "09:00", "20:00")).status() == 200
     bookings = "{office.path}/bookings"
-    booked = crm.post(bookings, booking_body(office.upload("a b c"), at(5, "10:00")))
+    booked = crm.post(bookings, booking_body(office.upload("a b c"), march_2030(5)))
     news = office.path_of(booked)
     winback =
-      office.path_of(promo.post(bookings, booking_body(office.upload("a b d"), at(7, "10:00"))))
+      office.path_of(promo.post(bookings, booking_body(office.upload("a b d"), march_2030(7))))
 
-    // 1. Its old time doesn't count, and nothing else about it changes.
-    moved = move(office.manager, news, at(5, "15:00"))
+    // Its old time doesn't count, and nothing else about it changes.
+    moved = move(office.manager, news, march_2030(5, "15:00"))
     expect moved.status() == 200
-    expect moved.body == booked.body.replace(at(5, "10:00"), at(5, "15:00"))
+    expect moved.body == booked.body.replace(march_2030(5), march_2030(5, "15:00"))
     expect moved.text_at("team") == "CRM" and moved.int_at("priority") == 3
     expect moved.text_at("status") == "open" and moved.int_at("included") == 3
     power_loss()
     start([])
     expect crm.get(bookings).int_at("bookings.size") == 2 and crm.get(news).body == moved.body
 
-    // 2. A move that would leave someone out is refused.
-    reduced = move(crm, news, at(7, "09:00"))
+    // A move that would leave someone out is refused.
+    reduced = move(crm, news, march_2030(7, "09:00"))
     expect reduced.status() == 409 and reduced.text_at("error") == "would_be_reduced"
     expect reduced.int_at("offer.included") == 1 and reduced.int_at("offer.omitted") == 2
     expect reduced.json_at("offer.takes_from") == "[]"
-    expect reduced.text_at("offer.clear_time") == at(8, "10:00")
+    expect reduced.text_at("offer.clear_time") == march_2030(8)
     expect crm.get(news).body == moved.body
 
-    // 3. At equal priority, it now comes last.
-    expect move(crm, news, at(7, "09:00"), accept_reduced: true).status() == 200
+    // At equal priority, it now comes last.
+    expect move(crm, news, march_2030(7, "09:00"), accept_reduced: true).status() == 200
     expect office.includes(news) == `["c"]` and office.includes(winback) == `["a","b","d"]`
     for i, person in ["a", "b"] {
       omission = json.object().put("id", person).put("reason", "minimum_gap")
       expect crm.get("{news}/recipients").json_at("omitted.{i}")
-        == omission.put("other_mailing_at", at(7, "10:00")).finish()
+        == omission.put("other_mailing_at", march_2030(7)).finish()
     }
 
-    // 4. A move to the time that it has keeps its place.
+    // A move to the time that it has keeps its place.
     expect move(promo, winback, "2030-03-07T03:00:00Z").status() == 200
     expect office.includes(news) == `["c"]` and office.includes(winback) == `["a","b","d"]`
 
-    // 5. Moving away gives recipients back.
-    away = move(promo, winback, at(11, "10:00"))
+    // Moving away gives recipients back.
+    away = move(promo, winback, march_2030(11))
     expect away.status() == 200 and away.int_at("included") == 3
     expect office.includes(news) == `["a","b","c"]`
 
-    // 6. Refusals change nothing.
+    // Refusals change nothing.
     before = office.calendar()
-    saturday = move(promo, winback, at(9, "10:00"))
+    saturday = move(promo, winback, march_2030(9))
     expect saturday.status() == 409 and saturday.text_at("error") == "outside_hours"
-    expect saturday.text_at("clear_time") == at(11, "09:00")
+    expect saturday.text_at("clear_time") == march_2030(11, "09:00")
     past = move(promo, winback, "2020-03-04T10:00:00+07:00")
     expect past.status() == 400 and past.text_at("error") == "in_the_past"
-    expect move(promo, news, at(13, "10:00")).status() == 403
-    expect move(promo, "{bookings}/unknown", at(13, "10:00")).status() == 404
+    expect move(promo, news, march_2030(13)).status() == 403
+    expect move(promo, "{bookings}/unknown", march_2030(13)).status() == 404
     expect office.calendar() == before
 
-    // 7. A higher priority takes recipients without `accept_reduced`.
-    vip = office.manager.post(bookings, booking_body(office.upload("a"), at(14, "10:00"), 5))
-    taking = move(office.manager, office.path_of(vip), at(11, "12:00"))
+    // A higher priority takes recipients without `accept_reduced`.
+    vip = office.manager.post(bookings, booking_body(office.upload("a"), march_2030(14), 5))
+    taking = move(office.manager, office.path_of(vip), march_2030(11, "12:00"))
     expect taking.status() == 200 and taking.int_at("included") == 1
     expect office.includes(winback) == `["b","d"]`
 
-    // 8. A frozen booking moves, until it's sent.
-    solo = office.path_of(crm.post(bookings, booking_body(office.upload("e"), at(12, "10:00"))))
+    // A frozen booking moves, until it's sent.
+    solo = office.path_of(crm.post(bookings, booking_body(office.upload("e"), march_2030(12))))
     expect crm.post("{solo}/freeze", "").status() == 200
-    frozen = move(crm, solo, at(13, "10:00"))
+    frozen = move(crm, solo, march_2030(13))
     expect frozen.status() == 200 and frozen.text_at("status") == "frozen"
     expect frozen.int_at("included") == 1
-    due = time.parse(at(13, "10:00")) else panic("that's a time")
+    due = time.parse(march_2030(13)) else panic("that's a time")
     move_clock(due - Moment.from_ms(checkpoint().at))
-    late = move(log_in("crm"), solo, at(15, "10:00"))
+    late = move(log_in("crm"), solo, march_2030(15))
     expect late.status() == 409 and late.text_at("error") == "sent"
   })
 }
@@ -94,8 +94,8 @@ test "a move needs a time that a booking could have, and the booking's team" wit
   with_server(() => {
     office = open_office("tea")
     list = office.upload("a")
-    path = office.path_of(office.book(list, march(10)))
-    managers = office.manager.post("{office.path}/bookings", booking_body(list, march(20)))
+    path = office.path_of(office.book(list, march_2027(10)))
+    managers = office.manager.post("{office.path}/bookings", booking_body(list, march_2027(20)))
     before = office.calendar()
     for send_at in ["2027-03-11T10:00:00", "9999-01-01T00:00:00Z"] {
       refusal = move(office.red, path, send_at)
@@ -103,8 +103,8 @@ test "a move needs a time that a booking could have, and the booking's team" wit
     }
 
     expect office.red.post("{path}/move", `{"accept_reduced":true}`).status() == 400
-    expect move(office.blue, path, march(10)).status() == 403
-    expect move(office.red, office.path_of(managers), march(21)).status() == 403
+    expect move(office.blue, path, march_2027(10)).status() == 403
+    expect move(office.red, office.path_of(managers), march_2027(21)).status() == 403
     expect office.calendar() == before
   })
 }
@@ -112,23 +112,24 @@ test "a move needs a time that a booking could have, and the booking's team" wit
 test "a list that was handed out as final is the same wherever it's moved" with scenarios {
   with_server(() => {
     office = open_office("tea")
-    _ = office.book(office.upload("a"), march(10))
-    path = office.path_of(office.book(office.upload("a b"), march(10)))
-    _ = office.book(office.upload("b"), march(20))
+    _ = office.book(office.upload("a"), march_2027(10))
+    path = office.path_of(office.book(office.upload("a b"), march_2027(10)))
+    _ = office.book(office.upload("b"), march_2027(20))
     expect office.red.post("{path}/freeze", "").status() == 200
     (final, before) = (office.red.get("{path}/recipients").body, office.calendar())
 
     // Booking it again on the 20th would gain a, and lose b.
-    expect move(office.red, path, march(20)).text_at("error") == "frozen_conflict"
-    refusal = move(office.red, path, march(20), accept_reduced: true)
+    expect move(office.red, path, march_2027(20)).text_at("error") == "frozen_conflict"
+    refusal = move(office.red, path, march_2027(20), accept_reduced: true)
     expect refusal.status() == 409 and refusal.text_at("error") == "frozen_conflict"
     expect refusal.text_at("message").contains("frozen")
 
     // The 15th is clear, but a stays left out.
-    reduced = move(office.red, path, march(15))
+    reduced = move(office.red, path, march_2027(15))
     expect reduced.text_at("error") == "would_be_reduced" and reduced.int_at("offer.omitted") == 1
     expect office.calendar() == before
-    expect move(office.red, path, march(15), accept_reduced: true).text_at("send_at") == march(15)
+    expect move(office.red, path, march_2027(15), accept_reduced: true).text_at("send_at")
+      == march_2027(15)
     power_loss()
     start([])
     expect office.red.get("{path}/recipients").body == final
@@ -137,8 +138,8 @@ test "a list that was handed out as final is the same wherever it's moved" with 
 
 // Pair is on the 5th, so News freezes with just c. Returns News's path.
 fn Office.freeze_news(self) -> Text {
-  _ = @book(@upload("a b"), at(5, "10:00"))
-  news = @path_of(@book(@upload("a b c"), at(5, "12:00")))
+  _ = @book(@upload("a b"), march_2030(5))
+  news = @path_of(@book(@upload("a b c"), march_2030(5, "12:00")))
   expect @red.post("{news}/freeze", "").status() == 200 and @includes(news) == `["c"]`
   news
 }
@@ -152,13 +153,13 @@ test "a frozen list that would lose a recipient gets a clear time, and no offer"
   with_server(() => {
     office = open_office("tea")
     news = office.freeze_news()
-    lone = office.path_of(office.book(office.upload("c"), at(20, "10:00")))
+    lone = office.path_of(office.book(office.upload("c"), march_2030(20)))
     for accept_reduced in [false, true] {
-      refusal = move(office.red, news, at(20, "12:00"), accept_reduced)
-      expect_frozen_conflict(refusal, at(21, "10:00"))
+      refusal = move(office.red, news, march_2030(20, "12:00"), accept_reduced)
+      expect_frozen_conflict(refusal, march_2030(21))
     }
 
-    expect move(office.red, news, at(21, "10:00"), accept_reduced: true).status() == 200
+    expect move(office.red, news, march_2030(21), accept_reduced: true).status() == 200
     expect office.includes(news) == `["c"]` and office.includes(lone) == `["c"]`
   })
 }
@@ -167,12 +168,12 @@ test "a frozen list that would keep its recipients gets an offer that holds" wit
   with_server(() => {
     office = open_office("tea")
     news = office.freeze_news()
-    _ = office.book(office.upload("a b"), at(20, "10:00"))
-    reduced = move(office.red, news, at(20, "12:00"))
+    _ = office.book(office.upload("a b"), march_2030(20))
+    reduced = move(office.red, news, march_2030(20, "12:00"))
     expect reduced.status() == 409 and reduced.text_at("error") == "would_be_reduced"
     expect reduced.int_at("offer.included") == 1 and reduced.int_at("offer.omitted") == 2
     expect reduced.json_at("offer.takes_from") == "[]"
-    expect move(office.red, news, at(20, "12:00"), accept_reduced: true).status() == 200
+    expect move(office.red, news, march_2030(20, "12:00"), accept_reduced: true).status() == 200
     expect office.includes(news) == `["c"]`
   })
 }
@@ -181,12 +182,12 @@ test "a whole frozen list moves in on a lower priority, and not on an equal one"
   with_server(() => {
     office = open_office("tea")
     (lone, priority) = (office.upload("c"), each(3, 1))
-    frozen = office.path_of(office.book(lone, at(5, "10:00")))
+    frozen = office.path_of(office.book(lone, march_2030(5)))
     expect office.red.post("{frozen}/freeze", "").status() == 200
-    second = office.path_of(office.book(lone, at(10, "10:00"), priority))
-    reply = move(office.red, frozen, at(10, "12:00"))
+    second = office.path_of(office.book(lone, march_2030(10), priority))
+    reply = move(office.red, frozen, march_2030(10, "12:00"))
     if priority == 3 {
-      expect_frozen_conflict(reply, at(11, "10:00"))
+      expect_frozen_conflict(reply, march_2030(11))
     } else {
       expect reply.status() == 200 and office.includes(second) == "[]"
     }

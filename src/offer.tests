@@ -1,6 +1,6 @@
 import json
 import server/scenarios
-import ./scenes { march, open_office, with_server }
+import ./scenes { march_2027, open_office, with_server }
 
 fn asking(list: Str, send_at: Str, priority: Int) -> json.Writer {
   json.object().put("list", list).put("send_at", send_at).put("priority", priority)
@@ -9,15 +9,15 @@ fn asking(list: Str, send_at: Str, priority: Int) -> json.Writer {
 test "an offer has a reduced list and a clear time, and books nothing" with scenarios {
   with_server(() => {
     office = open_office("tea")
-    _ = office.book(office.upload("a b"), march(10))
+    _ = office.book(office.upload("a b"), march_2027(10))
     list = office.upload("b c")
 
-    reply = office.blue.post("{office.path}/offers", asking(list, march(10), 3).finish())
-    expect reply.json_at("is_clear") == "false" and reply.text_at("clear_time") == march(11)
+    reply = office.blue.post("{office.path}/offers", asking(list, march_2027(10), 3).finish())
+    expect reply.json_at("is_clear") == "false" and reply.text_at("clear_time") == march_2027(11)
     expect reply.json_at("recipients.included") == `["c"]` and reply.json_at("takes_from") == "[]"
     expect reply.text_at("recipients.omitted.0.id") == "b"
 
-    later = office.blue.post("{office.path}/offers", asking(list, march(11), 3).finish())
+    later = office.blue.post("{office.path}/offers", asking(list, march_2027(11), 3).finish())
     expect later.json_at("is_clear") == "true" and later.int_at("included") == 2
     expect office.blue.get("{office.path}/bookings").int_at("bookings.size") == 1
   })
@@ -26,10 +26,10 @@ test "an offer has a reduced list and a clear time, and books nothing" with scen
 test "an offer says what a higher priority would take from others" with scenarios {
   with_server(() => {
     office = open_office("tea")
-    low = office.book(office.upload("a b c"), march(10))
+    low = office.book(office.upload("a b c"), march_2027(10))
     reply = office.blue.post(
       "{office.path}/offers",
-      asking(office.upload("b c d"), march(10), 5).finish(),
+      asking(office.upload("b c d"), march_2027(10), 5).finish(),
     )
     expect reply.int_at("omitted") == 0 and reply.json_at("is_clear") == "false"
     expect reply.text_at("takes_from.0.booking") == low.text_at("id")
@@ -41,10 +41,11 @@ test "an offer says what a higher priority would take from others" with scenario
 test "a reduced list is booked only if it's accepted" with scenarios {
   with_server(() => {
     office = open_office("tea")
-    _ = office.book(office.upload("a b"), march(10))
+    _ = office.book(office.upload("a b"), march_2027(10))
     (list, bookings) = (office.upload("b c"), "{office.path}/bookings")
 
-    refusal = office.blue.post(bookings, asking(list, march(10), 3).put("name", "Sale").finish())
+    refusal =
+      office.blue.post(bookings, asking(list, march_2027(10), 3).put("name", "Sale").finish())
     expect refusal.status() == 409 and refusal.text_at("error") == "would_be_reduced"
     expect refusal.int_at("offer.included") == 1 and refusal.int_at("offer.omitted") == 1
     expect office.blue.get(bookings).int_at("bookings.size") == 1

@@ -46,8 +46,15 @@ pub fn Office.upload(self, people: Str) -> Text {
   @red.post("{@path}/lists", body).text_at("id")
 }
 
-// 10:00 in Bangkok, on that day of March.
-pub fn march(date: Int) -> Text { "2027-03-{date.zero_pad(2)}T10:00:00+07:00" }
+// A time in Bangkok, in the month in which a scene starts.
+pub fn march_2027(date: Int, time: Str = "10:00") -> Text { in_march(2027, date, time) }
+
+// A time in Bangkok, in a month that's years ahead of a scene's start. The 4th is a Monday.
+pub fn march_2030(date: Int, time: Str = "10:00") -> Text { in_march(2030, date, time) }
+
+fn in_march(year: Int, date: Int, time: Str) -> Text {
+  "{year}-03-{date.zero_pad(2)}T{time}:00+07:00"
+}
 
 pub fn booking_body(list: Str, send_at: Str, priority: Int = 3) -> Text {
   json.object()

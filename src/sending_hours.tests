@@ -1,17 +1,19 @@
-// Sending hours on the server, with the owner's cases.
+// Sending hours on the server.
 import json
 import server/scenarios { Reply, day, move_clock, power_loss, start }
-import ./march_2030 { March, at, weekdays }
-import ./scenes { booking_body, hours_body, log_in, march, open_office, with_server }
+import ./sample_calendar { Sample, weekdays }
+import ./scenes {
+  booking_body, hours_body, log_in, march_2027, march_2030, open_office, with_server,
+}
 
-fn March.offer(self, send_at: Str, priority: Int = 3) -> Reply {
+fn Sample.offer(self, send_at: Str, priority: Int = 3) -> Reply {
   body = json.object().put("list", @winback).put("send_at", send_at).put("priority", priority)
   @office.blue.post("{@office.path}/offers", body.finish())
 }
 
 test "hours are refused while a booking is outside them, and are kept once set" with scenarios {
   with_server(() => {
-    March { office, solo, .. } = march_2030.book()
+    Sample { office, solo, .. } = sample_calendar.book()
     all_week = hours_body("mon tue wed thu fri sat sun", "00:00", "24:00")
     expect office.red.get(office.path).json_at("hours") == all_week
 
@@ -52,27 +54,27 @@ test "only a manager sets the hours, and only valid ones" with scenarios {
 
 test "a time outside the hours is refused with a clear time, whoever asks" with scenarios {
   with_server(() => {
-    scene = march_2030.with_hours()
-    early = scene.offer(at(4, "08:59"))
+    scene = sample_calendar.with_hours()
+    early = scene.offer(march_2030(4, "08:59"))
     expect early.status() == 409 and early.text_at("error") == "outside_hours"
-    expect early.text_at("clear_time") == at(4, "09:00")
+    expect early.text_at("clear_time") == march_2030(4, "09:00")
     expect scene.offer("2030-03-04T02:00:00Z").json_at("is_clear") == "true"
 
-    body = booking_body(scene.winback, at(8, "20:00"), 5)
+    body = booking_body(scene.winback, march_2030(8, "20:00"), 5)
     late = log_in("root").post("{scene.office.path}/bookings", body)
     expect late.status() == 409 and late.text_at("error") == "outside_hours"
-    expect late.text_at("clear_time") == at(13, "15:00")
+    expect late.text_at("clear_time") == march_2030(13, "15:00")
     expect scene.offer("2020-03-04T08:00:00+07:00").text_at("error") == "in_the_past"
   })
 }
 
 test "a clear time is inside the hours, and needn't be a quarter hour" with scenarios {
   with_server(() => {
-    scene = march_2030.with_hours()
-    friday = scene.offer(at(8, "12:00"), 2)
+    scene = sample_calendar.with_hours()
+    friday = scene.offer(march_2030(8, "12:00"), 2)
     expect friday.int_at("included") == 2 and friday.int_at("omitted") == 1
-    expect friday.text_at("clear_time") == at(13, "15:00")
-    expect scene.offer(at(6, "09:00"), 2).text_at("clear_time") == at(6, "10:05")
+    expect friday.text_at("clear_time") == march_2030(13, "15:00")
+    expect scene.offer(march_2030(6, "09:00"), 2).text_at("clear_time") == march_2030(6, "10:05")
   })
 }
 
@@ -80,7 +82,7 @@ test "a booking that has gone doesn't stop new hours, even if the clock is set b
     with scenarios {
   with_server(() => {
     office = open_office("tea")
-    path = office.path_of(office.book(office.upload("a"), march(2)))
+    path = office.path_of(office.book(office.upload("a"), march_2027(2)))
     move_clock(day)
     expect office.set_hours(hours_body("sun", "09:00", "20:00")).status() == 200
     move_clock(-day)

@@ -1,8 +1,8 @@
-// Suggestions on the server, with the owner's cases.
+// Suggestions on the server.
 import json
 import server/scenarios { Reply, day, move_clock }
-import ./march_2030 { March, at }
-import ./scenes { log_in, march, open_office, search, with_server }
+import ./sample_calendar { Sample }
+import ./scenes { log_in, march_2027, march_2030, open_office, search, with_server }
 
 // Each suggestion's time, and how many it affects, includes and omits.
 fn summary(reply: Reply) -> List<(Text, Int, Int, Int)> {
@@ -18,25 +18,31 @@ fn summary(reply: Reply) -> List<(Text, Int, Int, Int)> {
 }
 
 // For Winback, from one midnight to another.
-fn March.search(self, from: Int, before: Int, priority: Int) -> json.Writer {
-  search(@winback, at(from, "00:00"), at(before, "00:00"), priority)
+fn Sample.search(self, from: Int, before: Int, priority: Int) -> json.Writer {
+  search(@winback, march_2030(from, "00:00"), march_2030(before, "00:00"), priority)
 }
 
 test "the five best days are suggested, by fewest affected and then earliest" with scenarios {
   with_server(() => {
-    scene = march_2030.with_hours()
+    scene = sample_calendar.with_hours()
     reply = scene.office.suggest(scene.search(5, 13, priority: 2))
     expect summary(reply) == [
-      (at(6, "10:15"), 0, 3, 0),
-      (at(7, "09:00"), 0, 3, 0),
-      (at(8, "09:00"), 1, 2, 1),
-      (at(12, "09:00"), 1, 2, 1),
-      (at(5, "09:00"), 2, 1, 2),
+      (march_2030(6, "10:15"), 0, 3, 0),
+      (march_2030(7, "09:00"), 0, 3, 0),
+      (march_2030(8, "09:00"), 1, 2, 1),
+      (march_2030(12, "09:00"), 1, 2, 1),
+      (march_2030(5, "09:00"), 2, 1, 2),
     ]
 
     for i in 0..5 { expect reply.json_at("suggestions.{i}.takes_from") == "[]" }
 
-    clear = [at(4, "09:00"), at(6, "10:15"), at(7, "09:00"), at(13, "15:00"), at(14, "09:00")]
+    clear = [
+      march_2030(4, "09:00"),
+      march_2030(6, "10:15"),
+      march_2030(7, "09:00"),
+      march_2030(13, "15:00"),
+      march_2030(14, "09:00"),
+    ]
     expect summary(scene.office.suggest(scene.search(4, 16, priority: 2)))
       == clear.map(time => (copy time, 0, 3, 0))
   })
@@ -44,9 +50,9 @@ test "the five best days are suggested, by fewest affected and then earliest" wi
 
 test "a suggestion counts those who would lose another mailing, and saves nothing" with scenarios {
   with_server(() => {
-    scene = march_2030.with_hours()
+    scene = sample_calendar.with_hours()
     reply = scene.office.suggest(scene.search(5, 6, priority: 5))
-    expect summary(reply) == [(at(5, "09:00"), 2, 3, 0)]
+    expect summary(reply) == [(march_2030(5, "09:00"), 2, 3, 0)]
     expect reply.int_at("suggestions.0.takes_from.size") == 1
     expect reply.text_at("suggestions.0.takes_from.0.booking") == scene.news.text_at("id")
     expect reply.int_at("suggestions.0.takes_from.0.recipients") == 2
@@ -56,11 +62,11 @@ test "a suggestion counts those who would lose another mailing, and saves nothin
 
 test "a window may have no time inside the hours, and lasts for up to 31 days" with scenarios {
   with_server(() => {
-    March { office, winback, .. } = march_2030.with_hours()
-    closed = office.suggest(search(winback, at(9, "00:00"), at(12, "09:00")))
+    Sample { office, winback, .. } = sample_calendar.with_hours()
+    closed = office.suggest(search(winback, march_2030(9, "00:00"), march_2030(12, "09:00")))
     expect closed.status() == 200 and closed.json_at("suggestions") == "[]"
 
-    from = at(1, "00:00")
+    from = march_2030(1, "00:00")
     expect office.suggest(search(winback, from, "2030-04-01T00:00:00+07:00")).status() == 200
     for before in ["2030-04-01T00:00:01+07:00", from, "2030-02-28T00:00:00+07:00"] {
       expect office.suggest(search(winback, from, before)).status() == 400
@@ -70,18 +76,19 @@ test "a window may have no time inside the hours, and lasts for up to 31 days" w
 
 test "a better time for a booking is found as if it were canceled, and it isn't" with scenarios {
   with_server(() => {
-    scene = march_2030.with_hours()
+    scene = sample_calendar.with_hours()
     office = scene.office
-    held = office.book(scene.winback, at(6, "09:00"), 2)
+    held = office.book(scene.winback, march_2030(6, "09:00"), 2)
     recipients = "{office.path_of(held)}/recipients"
     expect office.red.get(recipients).json_at("included") == `["d"]`
     if each(false, true) {
       expect office.red.post("{office.path_of(held)}/freeze", "").status() == 200
     }
 
-    expect summary(office.suggest(scene.search(6, 7, priority: 2))) == [(at(6, "10:15"), 1, 2, 1)]
+    expect summary(office.suggest(scene.search(6, 7, priority: 2)))
+      == [(march_2030(6, "10:15"), 1, 2, 1)]
     instead = scene.search(6, 7, priority: 2).put("instead_of", held.text_at("id"))
-    expect summary(office.suggest(instead)) == [(at(6, "10:15"), 0, 3, 0)]
+    expect summary(office.suggest(instead)) == [(march_2030(6, "10:15"), 0, 3, 0)]
     expect office.red.get(recipients).json_at("included") == `["d"]`
   })
 }
@@ -91,15 +98,17 @@ test "suggestions need the client's own list, and replace only its own unsent bo
   with_server(() => {
     (office, silk) = (open_office("tea"), open_office("silk"))
     (list, theirs) = (office.upload("a"), silk.upload("a"))
-    expect office.suggest(search(theirs, march(10), march(11))).text_at("error") == "no_such_list"
+    expect office.suggest(search(theirs, march_2027(10), march_2027(11))).text_at("error")
+      == "no_such_list"
 
-    asked = search(list, march(10), march(11))
-    unknown = silk.book(theirs, march(10)).text_at("id")
-    expect office.suggest(search(list, march(10), march(11)).put("instead_of", unknown)).status()
+    asked = search(list, march_2027(10), march_2027(11))
+    unknown = silk.book(theirs, march_2027(10)).text_at("id")
+    expect office.suggest(search(list, march_2027(10), march_2027(11)).put("instead_of", unknown))
+        .status()
       == 404
 
     // After 31 days it could be deleted, but it's no less sent.
-    sent = office.book(list, march(2)).text_at("id")
+    sent = office.book(list, march_2027(2)).text_at("id")
     move_clock(day * each(1, 40))
     reply =
       log_in("tea-red").post("{office.path}/suggestions", asked.put("instead_of", sent).finish())
