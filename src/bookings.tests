@@ -1,7 +1,7 @@
 import json
 import tasks
 import server/scenarios { day, move_clock, power_loss, set_disk_fault, start, wait }
-import ./scenes { Office, march_2027, open_office, with_server }
+import ./scenes { Office, fetch, log_in, march_2027, open_office, scene_time, with_server }
 
 test "a booking is answered in Bangkok's time" with scenarios {
   with_server(() => {
@@ -21,6 +21,18 @@ test "a higher priority takes the contested recipients from an earlier booking" 
     expect high.int_at("included") == 2
     now = office.red.get(office.path_of(low))
     expect now.int_at("included") == 2 and now.int_at("omitted") == 1
+  })
+}
+
+test "a booking has priority 3 and has to be whole, unless it says otherwise" with scenarios {
+  with_server(() => {
+    office = open_office("tea")
+    list = office.upload("a")
+    body =
+      json.object().put("name", "Sale").put("list", list).put("send_at", march_2027(10)).finish()
+    expect office.red.post("{office.path}/bookings", body).int_at("priority") == 3
+    again = office.red.post("{office.path}/bookings", body)
+    expect again.status() == 409 and again.text_at("error") == "would_be_reduced"
   })
 }
 
@@ -51,7 +63,7 @@ test "a booking needs one of the client's lists, and a future time with an offse
     expect office.book(list, march_2027(1)).text_at("error") == "in_the_past"
     expect office.book(list, "2027-03-10T10:00:00").status() == 400
     expect office.book(list, march_2027(10), 6).status() == 400
-    expect office.red.get("{office.path}/bookings").int_at("bookings.size") == 0
+    expect office.count_bookings() == 0
   })
 }
 
@@ -72,7 +84,7 @@ test "each person who is left out has a reason" with scenarios {
     for date in [6, 8, 12] { _ = office.book(busy, march_2027(date)) }
 
     booked = office.book(office.upload("near free busy"), march_2027(10))
-    reply = office.blue.get("{office.path_of(booked)}/recipients")
+    reply = fetch(office.blue, office.path_of(booked))
     expect reply.json_at("is_final") == "false" and reply.json_at("included") == `["free"]`
     expect reply.int_at("omitted.size") == 2
     expect reply.json_at("omitted.0")
@@ -86,15 +98,15 @@ test "a list isn't called final while a change to it is still being saved" with 
   with_server(() => {
     office = open_office("tea")
     list = office.upload("a")
-    due = Moment.from_ms(scenarios.checkpoint().at) + 2s
-    recipients = "{office.path_of(office.book(list, "{due}", 1))}/recipients"
+    due = scene_time() + 2s
+    path = office.path_of(office.book(list, "{due}", 1))
 
     set_disk_fault(:slow(4s))
     (high, seen) = tasks.all(
       () => office.book(list, "{due + 1h}", 5),
       () => {
         wait(3s)
-        office.blue.get(recipients)
+        fetch(office.blue, path)
       },
     )
 
@@ -109,10 +121,10 @@ test "only its team or a manager freezes or cancels a booking" with scenarios {
     list = office.upload("a")
     for allowed in [office.red, office.manager] {
       path = office.path_of(office.book(list, march_2027(10)))
-      expect office.blue.post("{path}/freeze", "").status() == 403
+      expect scenes.freeze(office.blue, path).status() == 403
       expect office.blue.delete(path).status() == 403
-      expect allowed.post("{path}/freeze", "").text_at("status") == "frozen"
-      expect office.blue.get("{path}/recipients").json_at("is_final") == "true"
+      expect scenes.freeze(allowed, path).text_at("status") == "frozen"
+      expect fetch(office.blue, path).json_at("is_final") == "true"
       expect allowed.delete(path).status() == 204
       expect allowed.delete(path).status() == 404
     }
@@ -140,14 +152,14 @@ test "a list that was handed out as final stays so if the clock is set back" wit
     list = office.upload("a")
     path = office.path_of(office.book(list, march_2027(2), 1))
     move_clock(day)
-    sent = office.red.get("{path}/recipients")
+    sent = fetch(office.red, path)
     expect sent.json_at("is_final") == "true" and sent.json_at("included") == `["a"]`
 
     power_loss()
     start([])
     move_clock(-day)
     expect office.book(list, march_2027(2), 5).int_at("included") == 0
-    expect office.red.get("{path}/recipients").body == sent.body
+    expect fetch(office.red, path).body == sent.body
     expect office.red.delete(path).text_at("error") == "sent"
   })
 }
@@ -155,7 +167,7 @@ test "a list that was handed out as final stays so if the clock is set back" wit
 // Books that list for the 5th at 17:00, freezes it, and sets the clock to 17:05.
 fn Office.freeze_until_due(self, list: Str) -> Text {
   path = @path_of(@book(list, march_2027(5, "17:00")))
-  expect @red.post("{path}/freeze", "").status() == 200
+  @freeze(path)
   move_clock(day * 4 + 65m)
   path
 }
@@ -166,7 +178,7 @@ test "a frozen list that was fetched after its time stays sent if the clock is s
     office = open_office("tea")
     lone = office.upload("c")
     path = office.freeze_until_due(lone)
-    sent = office.red.get("{path}/recipients")
+    sent = fetch(office.red, path)
     expect sent.json_at("is_final") == "true" and sent.json_at("included") == `["c"]`
 
     move_clock(-10m)
@@ -180,9 +192,7 @@ test "a frozen list that was fetched after its time stays sent if the clock is s
       expect refusal.status() == 409 and refusal.text_at("error") == "sent"
     }
 
-    body =
-      json.object().put("name", "Sale").put("list", lone).put("send_at", march_2027(5, "19:00"))
-    again = office.red.post("{office.path}/bookings", body.finish())
+    again = office.book_as(office.red, lone, march_2027(5, "19:00"))
     expect again.status() == 409 and again.text_at("error") == "would_be_reduced"
   })
 }
@@ -191,15 +201,15 @@ test "a list stays sent if the clock is set back while its fetch waits" with sce
   with_server(() => {
     office = open_office("tea")
     list = office.upload("a")
-    path = office.path_of(office.book(list, "{Moment.from_ms(scenarios.checkpoint().at) + 2s}"))
-    if each(false, true) { expect office.red.post("{path}/freeze", "").status() == 200 }
+    path = office.path_of(office.book(list, "{scene_time() + 2s}"))
+    if each(false, true) { office.freeze(path) }
 
     set_disk_fault(:slow(4s))
     _ = tasks.map_index(3, i => match i {
       0 => { expect office.book(list, march_2027(20)).status() == 201 }
       1 => {
         wait(3s)
-        expect office.blue.get("{path}/recipients").json_at("is_final") == "true"
+        expect fetch(office.blue, path).json_at("is_final") == "true"
       }
       else => {
         wait(3500ms)
@@ -217,7 +227,7 @@ test "a frozen list is handed out after its time, whatever is wrong with the dis
     path = office.freeze_until_due(office.upload("c"))
     set_disk_fault(each(:full, :error, :slow(3m)), optional: true)
     planner = office.red.with_timeout(1h)
-    for sent in tasks.map_index(3, _ => planner.get("{path}/recipients")) {
+    for sent in tasks.map_index(3, _ => fetch(planner, path)) {
       expect sent.status() == 200
       expect sent.json_at("is_final") == "true" and sent.json_at("included") == `["c"]`
     }
@@ -229,16 +239,16 @@ test "while nothing can be saved, only a list that's already frozen is handed ou
     office = open_office("tea")
     open = office.path_of(office.book(office.upload("a"), march_2027(2)))
     frozen = office.path_of(office.book(office.upload("b"), march_2027(2)))
-    expect office.red.post("{frozen}/freeze", "").status() == 200
+    office.freeze(frozen)
     move_clock(day)
 
     set_disk_fault(:full)
-    expect office.red.get("{open}/recipients").status() == 507
-    expect office.red.get("{frozen}/recipients").json_at("is_final") == "true"
+    expect fetch(office.red, open).status() == 507
+    expect fetch(office.red, frozen).json_at("is_final") == "true"
 
     set_disk_fault(:ok)
     wait(5s)
-    expect office.red.get("{open}/recipients").json_at("is_final") == "true"
+    expect fetch(office.red, open).json_at("is_final") == "true"
   })
 }
 
@@ -248,7 +258,7 @@ test "a sent booking and its list can be deleted after 31 days" with scenarios {
     list = office.upload("a")
     path = office.path_of(office.book(list, march_2027(2)))
     move_clock(day * 32)
-    planner = scenes.log_in("tea-red")
+    planner = log_in("tea-red")
     expect planner.delete(path).status() == 204
     expect planner.delete("{office.path}/lists/{list}").status() == 204
   })

@@ -1,22 +1,14 @@
 // Races, repeats and crashes.
-import json
 import server/scenarios { Reply, day, move_clock, power_loss, set_disk_fault, start, wait }
-import ./scenes { Office, booking_body, hours_body, march_2027, move, open_office, with_server }
+import ./scenes { Office, fetch, freeze, hours_body, march_2027, move, open_office, with_server }
 
 test "when several teams book the same slot at once, one gets it" with scenarios {
   with_server(() => {
     office = open_office("tea")
-    bodies = ["a x", "b x", "c x", "d x"].map(people => {
-      json.object()
-        .put("name", "Sale")
-        .put("list", office.upload(people))
-        .put("send_at", march_2027(10))
-        .finish()
-    })
-
+    lists = ["a x", "b x", "c x", "d x"].map(people => office.upload(people))
     statuses = simulate(only: [], () => tasks.map_index(4, i => {
       planner = if i % 2 == 0 { office.red } else { office.blue }
-      planner.post("{office.path}/bookings", bodies[i]).status()
+      office.book_as(planner, lists[i], march_2027(10)).status()
     }))
 
     expect statuses.sorted() == [201, 409, 409, 409]
@@ -30,10 +22,7 @@ test "a freeze that races with a higher priority is answered with the list that'
     list = office.upload("a")
     low = office.path_of(office.book(list, march_2027(10), 1))
     (frozen, high) = simulate(only: [], () => {
-      tasks.all(
-        () => office.red.post("{low}/freeze", ""),
-        () => office.book(list, march_2027(10), 5),
-      )
+      tasks.all(() => freeze(office.red, low), () => office.book(list, march_2027(10), 5))
     })
 
     expect frozen.int_at("included") + high.int_at("included") == 1
@@ -69,10 +58,7 @@ test "of a booking and hours that leave it out, only one is accepted" with scena
       ),
     )
 
-    saved = (
-      office.red.get("{office.path}/bookings").int_at("bookings.size"),
-      office.red.get(office.path).text_at("hours.from") == "11:00",
-    )
+    saved = (office.count_bookings(), office.red.get(office.path).text_at("hours.from") == "11:00")
 
     expect (statuses, saved) is ((201, 409), (1, false)) | ((409, 200), (0, true))
   })
@@ -95,7 +81,7 @@ test "a booking that comes due while its move is planned is either moved or sent
   with_server(() => {
     office = open_office("tea")
     path = office.path_of(office.book(office.upload("a"), march_2027(2)))
-    if each(true, false) { expect office.red.post("{path}/freeze", "").status() == 200 }
+    if each(true, false) { office.freeze(path) }
     (reply, _) = simulate(only: [], () => {
       tasks.all(() => move(office.red, path, march_2027(10)), () => move_clock(day))
     })
@@ -111,24 +97,20 @@ test "a booking that comes due while its move is planned is either moved or sent
 }
 
 fn book_once(office: Office, list: Str, i: Int) -> Reply {
-  office.red.with_header("idempotency-key", "key-{i}")
-    .post("{office.path}/bookings", booking_body(list, march_2027(10), 1 + i))
+  planner = office.red.with_header("idempotency-key", "key-{i}")
+  office.book_as(planner, list, march_2027(10), 1 + i, accept_reduced: true)
 }
 
 test "a repeat gets the first response, even though the request would now be refused"
     with scenarios {
   with_server(() => {
     office = open_office("tea")
-    body = json.object()
-      .put("name", "Sale")
-      .put("list", office.upload("a"))
-      .put("send_at", march_2027(2))
-      .finish()
+    list = office.upload("a")
     planner = office.red.with_header("idempotency-key", "k")
-    first = planner.post("{office.path}/bookings", body)
-    expect first.status() == 201 and planner.post("{office.path}/bookings", body).body == first.body
+    first = office.book_as(planner, list, march_2027(2))
+    expect first.status() == 201 and office.book_as(planner, list, march_2027(2)).body == first.body
     move_clock(20h)
-    expect planner.post("{office.path}/bookings", body).body == first.body
+    expect office.book_as(planner, list, march_2027(2)).body == first.body
   })
 }
 
@@ -151,7 +133,7 @@ test "whatever fails, an acknowledged booking is kept, and nobody gets two maili
     paths = tasks.map_index(2, i => office.path_of(book_once(office, list, i)))
     power_loss()
     start([])
-    expect office.red.get("{office.path}/bookings").int_at("bookings.size") == 2
+    expect office.count_bookings() == 2
     expect paths.map(path => office.red.get(path).int_at("included")) == [0, 1]
   })
 }
@@ -187,7 +169,7 @@ test "a move doesn't bring back a booking that's being canceled" with scenarios 
     })
 
     expect statuses is (200, 204) | (404, 204)
-    expect office.red.get("{office.path}/bookings").int_at("bookings.size") == 0
+    expect office.count_bookings() == 0
   })
 }
 
@@ -270,7 +252,7 @@ test "a list that needs no saving is fetched without waiting for other changes" 
     ) else panic("there are three")
 
     move_clock(day)
-    expect office.red.post("{frozen}/freeze", "").status() == 200
+    office.freeze(frozen)
 
     set_disk_fault(:slow(1s))
     (booked_at, fetched_at) = tasks.all(
@@ -280,7 +262,7 @@ test "a list that needs no saving is fetched without waiting for other changes" 
       }),
       () => {
         wait(500ms)
-        expect office.blue.get("{each(sent, frozen, open)}/recipients").status() == 200
+        expect fetch(office.blue, each(sent, frozen, open)).status() == 200
         Clock.monotonic()
       },
     )

@@ -64,9 +64,7 @@ test "limits that a frozen list would break are refused, and nothing changes" wi
     office = open_office("tea")
     list = office.upload("a")
     booked = [10, 11].map(date => office.book(list, march_2027(date)))
-    for it in booked {
-      expect office.red.post("{office.path_of(it)}/freeze", "").status() == 200
-    }
+    for it in booked { office.freeze(office.path_of(it)) }
 
     refusal = office.set_limits(0, 1)
     expect refusal.status() == 409 and refusal.text_at("booking") == booked[1].text_at("id")

@@ -2,8 +2,10 @@
 // takes no time in a scene, so a slow disk keeps the first change running while the others line up.
 import random
 import tasks
-import server/scenarios { Reply, checkpoint, set_disk_fault, wait }
-import ./scenes { Office, booking_body, hours_body, march_2027, move, open_office, with_server }
+import server/scenarios { Reply, set_disk_fault, wait }
+import ./scenes {
+  Office, fetch, freeze, hours_body, march_2027, move, open_office, scene_time, with_server,
+}
 
 // What a request got, and when.
 data Answered { reply: Reply, at: MonotonicTime }
@@ -14,7 +16,7 @@ fn after(delay: Duration, send: fn() -> Reply) -> Answered {
   Answered { reply, at: Clock.monotonic() }
 }
 
-fn in_a_second() -> Text { "{Moment.from_ms(checkpoint().at) + 1s}" }
+fn in_a_second() -> Text { "{scene_time() + 1s}" }
 
 test "a list that's due doesn't wait behind moves that will be refused" with scenarios {
   with_server(() => {
@@ -22,14 +24,14 @@ test "a list that's due doesn't wait behind moves that will be refused" with sce
     _ = office.book(office.upload("a"), march_2027(4))
     news = office.upload("a b")
     frozen = office.path_of(office.book(news, march_2027(4)))
-    expect office.red.post("{frozen}/freeze", "").status() == 200
+    office.freeze(frozen)
     lone = office.path_of(office.book(office.upload("c"), in_a_second()))
 
     set_disk_fault(:slow(4s))
     answers = tasks.map_index(6, i => match i {
       0 => after(0s, () => office.book(news, march_2027(30)))
       1..=4 => after(500ms, () => move(office.red, frozen, march_2027(20)))
-      else => after(2s, () => office.blue.get("{lone}/recipients"))
+      else => after(2s, () => fetch(office.blue, lone))
     })
 
     fetched = answers[5]
@@ -59,11 +61,8 @@ data Waiting { change: Change, delay: Duration, list: Text, spare_list: Text, pa
 fn Waiting.send(self, office: Office) -> Reply {
   match @change {
     :book => office.book(@list, march_2027(20))
-    :book_too_soon => {
-      body = booking_body(@list, march_2027(10)).replace("true", "false")
-      office.red.post("{office.path}/bookings", body)
-    }
-    :freeze => office.red.post("{@path}/freeze", "")
+    :book_too_soon => office.book_as(office.red, @list, march_2027(10))
+    :freeze => freeze(office.red, @path)
     :move => move(office.red, @path, march_2027(20))
     :cancel => office.red.delete(@path)
     :set_limits => office.set_limits(1_440, 4)
@@ -92,7 +91,7 @@ test "due lists go before every change that's waiting, and make none of them fai
     lone = office.upload("c")
     due = List.filled_by(1 + rng.below(40), _ => {
       path = office.path_of(office.book(lone, in_a_second()))
-      if rng.below(2) == 0 { expect office.red.post("{path}/freeze", "").status() == 200 }
+      if rng.below(2) == 0 { office.freeze(path) }
       (path, 100ms * (11 + rng.below(28)))
     })
 
@@ -101,9 +100,7 @@ test "due lists go before every change that's waiting, and make none of them fai
       () => office.book(lone, march_2027(30)),
       () => tasks.all(
         () => tasks.map(waiting, it => after(it.delay, () => it.send(office))),
-        () => tasks.map(due, ((path, delay)) => {
-          after(delay, () => office.blue.get("{path}/recipients"))
-        }),
+        () => tasks.map(due, ((path, delay)) => { after(delay, () => fetch(office.blue, path)) }),
       ),
     )
 

@@ -3,9 +3,9 @@
 // has gone, and its booking has to stay where it is too.
 import json { Json }
 import random
-import server/scenarios { Reply, checkpoint, move_clock }
+import server/scenarios { Reply, move_clock }
 import ./calendar { Priority }
-import ./scenes { Office, move, open_office, with_server }
+import ./scenes { Office, fetch, move, open_office, scene_time, with_server }
 
 type Hour = Int where 0 <= it < 72
 
@@ -27,7 +27,7 @@ data Trial { office: Office, list: Text, start: Moment, hour: Hour = 0, booked: 
 
 fn Trial.fetch(edit self, i: Int) {
   edit booked = @booked[i]
-  body = @office.blue.get("{booked.path}/recipients").body
+  body = fetch(@office.blue, booked.path).body
   if booked.send_at <= @start + 1h * @hour { booked.has_gone = true }
   if booked.final is some(first) {
     expect body == first
@@ -63,9 +63,7 @@ fn Trial.take_step(edit self, step: Step) {
       path = @office.path_of(@office.book(@list, "{send_at}", priority))
       @booked.push(Booked { path, send_at })
     }
-    :freeze(n) => if not @booked.is_empty() {
-      expect @office.red.post("{@booked[n % @booked.size].path}/freeze", "").status() == 200
-    }
+    :freeze(n) => if not @booked.is_empty() { @office.freeze(@booked[n % @booked.size].path) }
     :fetch(n) => if not @booked.is_empty() { @fetch(n % @booked.size) }
     :set_clock(hour) => {
       move_clock(1h * (hour - @hour))
@@ -87,7 +85,7 @@ fn Trial.take_step(edit self, step: Step) {
 fn run(steps: [Step]) {
   with_server(() => {
     office = open_office("tea")
-    var trial = Trial { list: office.upload("a"), office, start: Moment.from_ms(checkpoint().at) }
+    var trial = Trial { list: office.upload("a"), office, start: scene_time() }
     for step in steps + [Step.set_clock(71)] { trial.take_step(step) }
     for i in 0..trial.booked.size { trial.fetch(i) }
 

@@ -9,7 +9,7 @@ import ./calendar { Booking, Mailing }
 import ./inbox { Reason }
 import ./main
 import ./outcome { Outcome }
-import ./scenes { Office, march_2027, move, open_office }
+import ./scenes { Office, fetch, march_2027, move, open_office }
 import ./state { database, MailingList }
 
 // These people have each just had a mailing at a time of their own, from a list of ten.
@@ -101,7 +101,7 @@ test "999 bookings that each give thousands of reasons come due together" with s
   set_time_limit(5m)
   with_calendar(17_000, office => {
     move_clock(2h)
-    first = office.blue.get("{office.path}/bookings/{mailed}/recipients")
+    first = fetch(office.blue, "{office.path}/bookings/{mailed}")
     expect first.status() == 200 and first.json_at("is_final") == "true"
     expect first.int_at("included.size") == 8_000 and first.int_at("omitted.size") == 9_000
     expect office.book(office.upload("a b c"), march_2027(5)).status() == 201
@@ -127,7 +127,7 @@ test "the largest changes that the quotas allow are saved" with scenarios {
     power_loss()
     start(["FILL=no"])
     move_clock(-2h)
-    last = office.blue.get("{office.path}/bookings/{mailed + unsent - 1}/recipients")
+    last = fetch(office.blue, "{office.path}/bookings/{mailed + unsent - 1}")
     expect last.json_at("is_final") == "true" and last.int_at("omitted.size") == 19_910
   })
 }

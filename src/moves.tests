@@ -1,13 +1,11 @@
 // Moving a booking on the server.
 import json
 import time
-import server/scenarios { Reply, checkpoint, move_clock, power_loss, start }
+import server/scenarios { Reply, move_clock, power_loss, start }
 import ./scenes {
-  Office, add_planner, booking_body, hours_body, log_in, march_2027, march_2030, move, open_office,
-  with_server,
+  Office, add_planner, fetch, freeze, hours_body, log_in, march_2027, march_2030, move, open_office,
+  scene_time, with_server,
 }
-
-fn Office.includes(self, path: Str) -> Text { @red.get("{path}/recipients").json_at("included") }
 
 fn Office.calendar(self) -> Text { @red.get("{@path}/bookings").body }
 
@@ -19,10 +17,9 @@ test "two teams' moves share recipients out afresh, and a refused one changes no
     promo = add_planner(office.manager, office.path, "promo", "Promo")
     expect office.set_hours(hours_body("mon tue wed thu fri", "09:00", "20:00")).status() == 200
     bookings = "{office.path}/bookings"
-    booked = crm.post(bookings, booking_body(office.upload("a b c"), march_2030(5)))
+    booked = office.book_as(crm, office.upload("a b c"), march_2030(5))
     news = office.path_of(booked)
-    winback =
-      office.path_of(promo.post(bookings, booking_body(office.upload("a b d"), march_2030(7))))
+    winback = office.path_of(office.book_as(promo, office.upload("a b d"), march_2030(7)))
 
     // Its old time doesn't count, and nothing else about it changes.
     moved = move(office.manager, news, march_2030(5, "15:00"))
@@ -47,7 +44,7 @@ test "two teams' moves share recipients out afresh, and a refused one changes no
     expect office.includes(news) == `["c"]` and office.includes(winback) == `["a","b","d"]`
     for i, person in ["a", "b"] {
       omission = json.object().put("id", person).put("reason", "minimum_gap")
-      expect crm.get("{news}/recipients").json_at("omitted.{i}")
+      expect fetch(crm, news).json_at("omitted.{i}")
         == omission.put("other_mailing_at", march_2030(7)).finish()
     }
 
@@ -72,19 +69,19 @@ test "two teams' moves share recipients out afresh, and a refused one changes no
     expect office.calendar() == before
 
     // A higher priority takes recipients without `accept_reduced`.
-    vip = office.manager.post(bookings, booking_body(office.upload("a"), march_2030(14), 5))
+    vip = office.book_as(office.manager, office.upload("a"), march_2030(14), 5)
     taking = move(office.manager, office.path_of(vip), march_2030(11, "12:00"))
     expect taking.status() == 200 and taking.int_at("included") == 1
     expect office.includes(winback) == `["b","d"]`
 
     // A frozen booking moves, until it's sent.
-    solo = office.path_of(crm.post(bookings, booking_body(office.upload("e"), march_2030(12))))
-    expect crm.post("{solo}/freeze", "").status() == 200
+    solo = office.path_of(office.book_as(crm, office.upload("e"), march_2030(12)))
+    expect freeze(crm, solo).status() == 200
     frozen = move(crm, solo, march_2030(13))
     expect frozen.status() == 200 and frozen.text_at("status") == "frozen"
     expect frozen.int_at("included") == 1
     due = time.parse(march_2030(13)) else panic("that's a time")
-    move_clock(due - Moment.from_ms(checkpoint().at))
+    move_clock(due - scene_time())
     late = move(log_in("crm"), solo, march_2030(15))
     expect late.status() == 409 and late.text_at("error") == "sent"
   })
@@ -95,7 +92,7 @@ test "a move needs a time that a booking could have, and the booking's team" wit
     office = open_office("tea")
     list = office.upload("a")
     path = office.path_of(office.book(list, march_2027(10)))
-    managers = office.manager.post("{office.path}/bookings", booking_body(list, march_2027(20)))
+    managers = office.book_as(office.manager, list, march_2027(20))
     before = office.calendar()
     for send_at in ["2027-03-11T10:00:00", "9999-01-01T00:00:00Z"] {
       refusal = move(office.red, path, send_at)
@@ -115,8 +112,8 @@ test "a list that was handed out as final is the same wherever it's moved" with 
     _ = office.book(office.upload("a"), march_2027(10))
     path = office.path_of(office.book(office.upload("a b"), march_2027(10)))
     _ = office.book(office.upload("b"), march_2027(20))
-    expect office.red.post("{path}/freeze", "").status() == 200
-    (final, before) = (office.red.get("{path}/recipients").body, office.calendar())
+    office.freeze(path)
+    (final, before) = (fetch(office.red, path).body, office.calendar())
 
     // Booking it again on the 20th would gain a, and lose b.
     expect move(office.red, path, march_2027(20)).text_at("error") == "frozen_conflict"
@@ -132,7 +129,7 @@ test "a list that was handed out as final is the same wherever it's moved" with 
       == march_2027(15)
     power_loss()
     start([])
-    expect office.red.get("{path}/recipients").body == final
+    expect fetch(office.red, path).body == final
   })
 }
 
@@ -140,7 +137,8 @@ test "a list that was handed out as final is the same wherever it's moved" with 
 fn Office.freeze_news(self) -> Text {
   _ = @book(@upload("a b"), march_2030(5))
   news = @path_of(@book(@upload("a b c"), march_2030(5, "12:00")))
-  expect @red.post("{news}/freeze", "").status() == 200 and @includes(news) == `["c"]`
+  @freeze(news)
+  expect @includes(news) == `["c"]`
   news
 }
 
@@ -183,7 +181,7 @@ test "a whole frozen list moves in on a lower priority, and not on an equal one"
     office = open_office("tea")
     (lone, priority) = (office.upload("c"), each(3, 1))
     frozen = office.path_of(office.book(lone, march_2030(5)))
-    expect office.red.post("{frozen}/freeze", "").status() == 200
+    office.freeze(frozen)
     second = office.path_of(office.book(lone, march_2030(10), priority))
     reply = move(office.red, frozen, march_2030(10, "12:00"))
     if priority == 3 {

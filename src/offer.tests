@@ -1,10 +1,5 @@
-import json
 import server/scenarios
 import ./scenes { march_2027, open_office, with_server }
-
-fn asking(list: Str, send_at: Str, priority: Int) -> json.Writer {
-  json.object().put("list", list).put("send_at", send_at).put("priority", priority)
-}
 
 test "an offer has a reduced list and a clear time, and books nothing" with scenarios {
   with_server(() => {
@@ -12,14 +7,14 @@ test "an offer has a reduced list and a clear time, and books nothing" with scen
     _ = office.book(office.upload("a b"), march_2027(10))
     list = office.upload("b c")
 
-    reply = office.blue.post("{office.path}/offers", asking(list, march_2027(10), 3).finish())
+    reply = office.offer(list, march_2027(10))
     expect reply.json_at("is_clear") == "false" and reply.text_at("clear_time") == march_2027(11)
     expect reply.json_at("recipients.included") == `["c"]` and reply.json_at("takes_from") == "[]"
     expect reply.text_at("recipients.omitted.0.id") == "b"
 
-    later = office.blue.post("{office.path}/offers", asking(list, march_2027(11), 3).finish())
+    later = office.offer(list, march_2027(11))
     expect later.json_at("is_clear") == "true" and later.int_at("included") == 2
-    expect office.blue.get("{office.path}/bookings").int_at("bookings.size") == 1
+    expect office.count_bookings() == 1
   })
 }
 
@@ -27,10 +22,7 @@ test "an offer says what a higher priority would take from others" with scenario
   with_server(() => {
     office = open_office("tea")
     low = office.book(office.upload("a b c"), march_2027(10))
-    reply = office.blue.post(
-      "{office.path}/offers",
-      asking(office.upload("b c d"), march_2027(10), 5).finish(),
-    )
+    reply = office.offer(office.upload("b c d"), march_2027(10), 5)
     expect reply.int_at("omitted") == 0 and reply.json_at("is_clear") == "false"
     expect reply.text_at("takes_from.0.booking") == low.text_at("id")
     expect reply.int_at("takes_from.0.recipients") == 2
@@ -42,16 +34,15 @@ test "a reduced list is booked only if it's accepted" with scenarios {
   with_server(() => {
     office = open_office("tea")
     _ = office.book(office.upload("a b"), march_2027(10))
-    (list, bookings) = (office.upload("b c"), "{office.path}/bookings")
+    list = office.upload("b c")
 
-    refusal =
-      office.blue.post(bookings, asking(list, march_2027(10), 3).put("name", "Sale").finish())
+    refusal = office.book_as(office.blue, list, march_2027(10))
     expect refusal.status() == 409 and refusal.text_at("error") == "would_be_reduced"
     expect refusal.int_at("offer.included") == 1 and refusal.int_at("offer.omitted") == 1
-    expect office.blue.get(bookings).int_at("bookings.size") == 1
+    expect office.count_bookings() == 1
 
-    clear = asking(list, refusal.text_at("offer.clear_time"), 3).put("name", "Sale").finish()
-    expect office.blue.post(bookings, clear).int_at("included") == 2
+    clear = office.book_as(office.blue, list, refusal.text_at("offer.clear_time"))
+    expect clear.int_at("included") == 2
   })
 }
 
@@ -63,7 +54,7 @@ test "a time is refused if its clear time could be too late to write down" with 
 
     last = "9998-12-31T23:59:59Z"
     expect office.book(list, last).status() == 201
-    reply = office.red.post("{office.path}/offers", asking(list, last, 3).finish())
+    reply = office.offer(list, last)
     expect reply.text_at("clear_time") == "9999-01-02T06:59:59+07:00"
   })
 }

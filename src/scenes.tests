@@ -1,12 +1,14 @@
 // Helpers for the tests that run the real server on a simulated network, disk and clock. A scene
 // starts on Monday 2027-03-01, just after 16:00 in Bangkok.
 import json
-import server/scenarios { Reply, TestClient, anonymous, as_user }
+import server/scenarios { Reply, TestClient, anonymous, as_user, checkpoint }
 import ./main
 
 pub const settings = ["ADMIN_NAME=root", "ADMIN_PASSWORD=root password"]
 
 pub fn with_server(scene: fn()) { scenarios.run(main.main, settings: settings, scene) }
+
+pub fn scene_time() -> Moment { Moment.from_ms(checkpoint().at) }
 
 pub fn sign_up(name: Str) -> TestClient { enter("/join", name) }
 
@@ -56,24 +58,47 @@ fn in_march(year: Int, date: Int, time: Str) -> Text {
   "{year}-03-{date.zero_pad(2)}T{time}:00+07:00"
 }
 
-pub fn booking_body(list: Str, send_at: Str, priority: Int = 3) -> Text {
-  json.object()
-    .put("name", "Sale")
-    .put("list", list)
-    .put("send_at", send_at)
-    .put("priority", priority)
-    .put("accept_reduced", true)
-    .finish()
+fn mailing(list: Str, send_at: Str, priority: Int) -> json.Writer {
+  json.object().put("list", list).put("send_at", send_at).put("priority", priority)
+}
+
+// Asks for the blue team.
+pub fn Office.offer(self, list: Str, send_at: Str, priority: Int = 3) -> Reply {
+  @blue.post("{@path}/offers", mailing(list, send_at, priority).finish())
+}
+
+pub fn Office.book_as(
+  self,
+  planner: TestClient,
+  list: Str,
+  send_at: Str,
+  priority: Int = 3,
+  accept_reduced: Bool = false,
+) -> Reply {
+  body = mailing(list, send_at, priority).put("name", "Sale").put("accept_reduced", accept_reduced)
+  planner.post("{@path}/bookings", body.finish())
 }
 
 // Books for the red team, even if the list is reduced.
 pub fn Office.book(self, list: Str, send_at: Str, priority: Int = 3) -> Reply {
-  @red.post("{@path}/bookings", booking_body(list, send_at, priority))
+  @book_as(@red, list, send_at, priority, accept_reduced: true)
 }
 
+pub fn Office.count_bookings(self) -> Int { @blue.get("{@path}/bookings").int_at("bookings.size") }
+
+// The helpers for one booking take this path.
 pub fn Office.path_of(self, booked: Reply) -> Text { "{@path}/bookings/{booked.text_at("id")}" }
 
-// Moves the booking at that path.
+pub fn fetch(planner: TestClient, path: Str) -> Reply { planner.get("{path}/recipients") }
+
+// Who is included, in JSON.
+pub fn Office.includes(self, path: Str) -> Text { fetch(@red, path).json_at("included") }
+
+pub fn freeze(planner: TestClient, path: Str) -> Reply { planner.post("{path}/freeze", "") }
+
+// Freezes it for the red team, which has to work.
+pub fn Office.freeze(self, path: Str) { expect freeze(@red, path).status() == 200 }
+
 pub fn move(planner: TestClient, path: Str, send_at: Str, accept_reduced: Bool = false) -> Reply {
   var body = json.object().put("send_at", send_at)
   if accept_reduced { body = body.put("accept_reduced", true) }

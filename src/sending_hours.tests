@@ -2,13 +2,10 @@
 import json
 import server/scenarios { Reply, day, move_clock, power_loss, start }
 import ./sample_calendar { Sample, weekdays }
-import ./scenes {
-  booking_body, hours_body, log_in, march_2027, march_2030, open_office, with_server,
-}
+import ./scenes { hours_body, log_in, march_2027, march_2030, open_office, with_server }
 
 fn Sample.offer(self, send_at: Str, priority: Int = 3) -> Reply {
-  body = json.object().put("list", @winback).put("send_at", send_at).put("priority", priority)
-  @office.blue.post("{@office.path}/offers", body.finish())
+  @office.offer(@winback, send_at, priority)
 }
 
 test "hours are refused while a booking is outside them, and are kept once set" with scenarios {
@@ -60,8 +57,8 @@ test "a time outside the hours is refused with a clear time, whoever asks" with 
     expect early.text_at("clear_time") == march_2030(4, "09:00")
     expect scene.offer("2030-03-04T02:00:00Z").json_at("is_clear") == "true"
 
-    body = booking_body(scene.winback, march_2030(8, "20:00"), 5)
-    late = log_in("root").post("{scene.office.path}/bookings", body)
+    (root, closing) = (log_in("root"), march_2030(8, "20:00"))
+    late = scene.office.book_as(root, scene.winback, closing, 5, accept_reduced: true)
     expect late.status() == 409 and late.text_at("error") == "outside_hours"
     expect late.text_at("clear_time") == march_2030(13, "15:00")
     expect scene.offer("2020-03-04T08:00:00+07:00").text_at("error") == "in_the_past"

@@ -2,10 +2,10 @@
 // the end, so what's compared has been through the disk.
 import json { Json }
 import time
-import server/scenarios { Reply, checkpoint, move_clock, power_loss, start }
+import server/scenarios { Reply, move_clock, power_loss, start }
 import ./inbox { Reason }
 import ./model { Answer, Entry, Model, Offered, Span, Step, Suggested, WeeklyLimit }
-import ./scenes { Office, log_in, open_office, search, with_server }
+import ./scenes { Office, fetch, log_in, move, open_office, scene_time, search, with_server }
 
 data Omitted is Json { id: Text, reason: Text, other_mailing_at: Moment?, full_week_from: Moment? }
 data Recipients is Json { included: List<Text>, omitted: List<Omitted> }
@@ -66,23 +66,23 @@ data Trial { office: Office, plain: Model, logged_in_at: Moment, lists: Map<Text
 
 fn Trial.path_of(self, entry: Entry) -> Text { "{@office.path}/bookings/{entry.id}" }
 
-fn Trial.asking(edit self, entry: Entry, send_at: Str) -> json.Writer {
+// The id of that entry's list, which is uploaded the first time.
+fn Trial.list_of(edit self, entry: Entry) -> Text {
   if not @lists.has(entry.list) {
     @lists[entry.list] = @office.upload(entry.list.char_list().map(it => "{it}").join(" "))
   }
 
-  list = @lists.get(entry.list) else panic("it was just uploaded")
-  json.object().put("list", list).put("send_at", send_at).put("priority", entry.priority)
+  @lists.get(entry.list) else panic("it was just uploaded")
 }
 
 fn Trial.offer(edit self, entry: Entry, send_at: Str) -> Reply {
-  body = @asking(entry, send_at).finish()
-  @office.blue.post("{@office.path}/offers", body)
+  list = @list_of(entry)
+  @office.offer(list, send_at, entry.priority)
 }
 
 fn Trial.try_booking(edit self, entry: Entry, accept_reduced: Bool) -> Reply {
-  body = @asking(entry, "{entry.at}").put("name", "Sale").put("accept_reduced", accept_reduced)
-  @office.red.post("{@office.path}/bookings", body.finish())
+  list = @list_of(entry)
+  @office.book_as(@office.red, list, "{entry.at}", entry.priority, accept_reduced)
 }
 
 fn Trial.book(edit self, wanted: Entry) {
@@ -131,7 +131,7 @@ fn Trial.book(edit self, wanted: Entry) {
 fn Trial.catch_up(edit self) {
   power_loss()
   start([])
-  move_clock(max(@plain.now - Moment.from_ms(checkpoint().at), 0s))
+  move_clock(max(@plain.now - scene_time(), 0s))
 
   // A session lasts for 30 days.
   if @plain.now - @logged_in_at > 24h * 29 {
@@ -149,7 +149,7 @@ fn Trial.take_step(edit self, step: Step) {
     }
     :freeze(n) => if @plain.pick(n) is some(i) {
       @plain.entries[i].is_frozen = true
-      expect @office.red.post("{@path_of(@plain.entries[i])}/freeze", "").status() == 200
+      @office.freeze(@path_of(@plain.entries[i]))
     }
     :cancel(n) => if @plain.pick(n) is some(i) {
       status = @office.red.delete(@path_of(@plain.entries[i])).status()
@@ -157,7 +157,7 @@ fn Trial.take_step(edit self, step: Step) {
     }
     :move(n, delay, early, accept_reduced) => if @plain.pick(n) is some(i) {
       at = @plain.now + delay.length() - early.by
-      reply = scenes.move(@office.red, @path_of(@plain.entries[i]), "{at}", accept_reduced)
+      reply = move(@office.red, @path_of(@plain.entries[i]), "{at}", accept_reduced)
       expect answer_of(reply) == @plain.move(i, at, accept_reduced)
     }
     :set_limits(gap, limit) => {
@@ -183,10 +183,10 @@ fn Trial.take_step(edit self, step: Step) {
 
 fn Trial.expect_same(self) {
   @plain.expect_sound()
-  expect @office.blue.get("{@office.path}/bookings").int_at("bookings.size") == @plain.entries.size
+  expect @office.count_bookings() == @plain.entries.size
   for entry in @plain.entries {
     expect time.parse(@office.blue.get(@path_of(entry)).text_at("send_at")) == entry.at
-    reply = @office.blue.get("{@path_of(entry)}/recipients")
+    reply = fetch(@office.blue, @path_of(entry))
     expect reply.json_at("is_final") == "{entry.is_frozen}"
     expect_recipients(@plain, entry, json.decode<Recipients>(reply.body))
   }
@@ -216,7 +216,7 @@ fn Trial.rebook_last(edit self) {
 fn run(steps: [Step]) {
   with_server(() => {
     office = open_office("tea")
-    now = Moment.from_ms(checkpoint().at).round_down(1m) + 1m
+    now = scene_time().round_down(1m) + 1m
     var trial = Trial { office, plain: Model { now, gap: 24h, limit: 3 }, logged_in_at: now }
     trial.catch_up()
     for step in steps {

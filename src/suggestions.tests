@@ -79,17 +79,15 @@ test "a better time for a booking is found as if it were canceled, and it isn't"
     scene = sample_calendar.with_hours()
     office = scene.office
     held = office.book(scene.winback, march_2030(6, "09:00"), 2)
-    recipients = "{office.path_of(held)}/recipients"
-    expect office.red.get(recipients).json_at("included") == `["d"]`
-    if each(false, true) {
-      expect office.red.post("{office.path_of(held)}/freeze", "").status() == 200
-    }
+    path = office.path_of(held)
+    expect office.includes(path) == `["d"]`
+    if each(false, true) { office.freeze(path) }
 
     expect summary(office.suggest(scene.search(6, 7, priority: 2)))
       == [(march_2030(6, "10:15"), 1, 2, 1)]
     instead = scene.search(6, 7, priority: 2).put("instead_of", held.text_at("id"))
     expect summary(office.suggest(instead)) == [(march_2030(6, "10:15"), 0, 3, 0)]
-    expect office.red.get(recipients).json_at("included") == `["d"]`
+    expect office.includes(path) == `["d"]`
   })
 }
 
