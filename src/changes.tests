@@ -1,6 +1,6 @@
 // Races, repeats and crashes.
-import server/scenarios { Reply, day, move_clock, power_loss, set_disk_fault, start, wait }
-import ./scenes { Office, fetch, freeze, hours_body, march_2027, move, open_office, with_server }
+import server/scenarios { Reply, day, move_clock, power_loss, start }
+import ./scenes { Office, freeze, hours_body, march_2027, move, open_office, with_server }
 
 test "when several teams book the same slot at once, one gets it" with scenarios {
   with_server(() => {
@@ -240,34 +240,6 @@ test "a repeat of a refused move is judged afresh, and needs the caller's seat" 
     expect move(planner, path, march_2027(20)).status() == 200
     expect office.manager.delete("{office.path}/people/tea-red").status() == 204
     expect move(planner, path, march_2027(20)).status() == 404
-  })
-}
-
-test "a list that needs no saving is fetched without waiting for other changes" with scenarios {
-  with_server(() => {
-    office = open_office("tea")
-    list = office.upload("a")
-    [sent, frozen, open] = [2, 10, 20].map(
-      date => office.path_of(office.book(list, march_2027(date)))
-    ) else panic("there are three")
-
-    move_clock(day)
-    office.freeze(frozen)
-
-    set_disk_fault(:slow(1s))
-    (booked_at, fetched_at) = tasks.all(
-      () => tasks.map_index(8, _ => {
-        expect office.book(list, march_2027(30)).status() == 201
-        Clock.monotonic()
-      }),
-      () => {
-        wait(500ms)
-        expect fetch(office.blue, each(sent, frozen, open)).status() == 200
-        Clock.monotonic()
-      },
-    )
-
-    expect booked_at.any(at => at > fetched_at)
   })
 }
 

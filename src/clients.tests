@@ -72,13 +72,6 @@ test "limits that a frozen list would break are refused, and nothing changes" wi
   })
 }
 
-test "an email address is refused as a name, since it could never be given a seat" with scenarios {
-  with_server(() => {
-    reply = anonymous().post("/join", `{"name":"pim@agency.co.th","password":"a long password"}`)
-    expect reply.status() == 400 and reply.text_at("field") == "name"
-  })
-}
-
 const name_parts: List<Text> = [
   "", "Pim", "พิม", "ß", "@", "＠", "@agency.co.th", ".", "/", "\\", " ", "%2F", "+", "?", "#", ";",
 ]

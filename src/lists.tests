@@ -1,5 +1,5 @@
 import server/scenarios
-import ./scenes { open_office, with_server }
+import ./scenes { march_2027, open_office, with_server }
 
 test "an upload counts each person once" with scenarios {
   with_server(() => {
@@ -32,5 +32,14 @@ test "a list is deleted only by its team or a manager" with scenarios {
       expect deleter.delete(path).status() == 204
       expect deleter.delete(path).status() == 404
     }
+  })
+}
+
+test "a list can't be deleted while a booking uses it" with scenarios {
+  with_server(() => {
+    office = open_office("tea")
+    list = office.upload("a")
+    _ = office.book(list, march_2027(10))
+    expect office.red.delete("{office.path}/lists/{list}").text_at("error") == "list_in_use"
   })
 }

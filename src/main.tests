@@ -1,4 +1,4 @@
-// Tests that find each route by themselves, and tests of crashes and races.
+// Tests that find each route by themselves.
 import server/access_test { Customer }
 import server/request_search
 import server/scenarios

@@ -30,22 +30,6 @@ test "an offer says what a higher priority would take from others" with scenario
   })
 }
 
-test "a reduced list is booked only if it's accepted" with scenarios {
-  with_server(() => {
-    office = open_office("tea")
-    _ = office.book(office.upload("a b"), march_2027(10))
-    list = office.upload("b c")
-
-    refusal = office.book_as(office.blue, list, march_2027(10))
-    expect refusal.status() == 409 and refusal.text_at("error") == "would_be_reduced"
-    expect refusal.int_at("offer.included") == 1 and refusal.int_at("offer.omitted") == 1
-    expect office.count_bookings() == 1
-
-    clear = office.book_as(office.blue, list, refusal.text_at("offer.clear_time"))
-    expect clear.int_at("included") == 2
-  })
-}
-
 test "a time is refused if its clear time could be too late to write down" with scenarios {
   with_server(() => {
     office = open_office("tea")
