@@ -1,6 +1,8 @@
 // Races, repeats and crashes.
 import server/scenarios { Reply, day, move_clock, power_loss, start }
-import ./scenes { Office, freeze, hours_body, march_2027, move, open_office, with_server }
+import ./scenes {
+  Office, expect_error, freeze, hours_body, march_2027, march_2030, move, open_office, with_server,
+}
 
 test "when several teams book the same slot at once, one gets it" with scenarios {
   with_server(() => {
@@ -111,6 +113,20 @@ test "a repeat gets the first response, even though the request would now be ref
     expect first.status() == 201 and office.book_as(planner, list, march_2027(2)).body == first.body
     move_clock(20h)
     expect office.book_as(planner, list, march_2027(2)).body == first.body
+  })
+}
+
+test "a repeat isn't done again once the caller has lost a seat at another client" with scenarios {
+  with_server(() => {
+    (tea, silk) = (open_office("tea"), open_office("silk"))
+    seat = "{silk.path}/people/tea-red"
+    expect silk.manager.put(seat, `{"role":"planner","team":"red"}`).status() == 200
+    (list, planner) = (tea.upload("a"), tea.red.with_header("idempotency-key", "k"))
+    expect tea.book_as(planner, list, march_2030(5)).status() == 201
+
+    expect silk.manager.delete(seat).status() == 204
+    expect_error(tea.book_as(planner, list, march_2030(5)), 409, "already_done")
+    expect tea.count_bookings() == 1
   })
 }
 

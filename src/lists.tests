@@ -1,5 +1,5 @@
 import server/scenarios
-import ./scenes { march_2027, open_office, with_server }
+import ./scenes { march_2027, march_2030, open_office, with_server }
 
 test "an upload counts each person once" with scenarios {
   with_server(() => {
@@ -9,6 +9,19 @@ test "an upload counts each person once" with scenarios {
 
     listed = office.blue.get("{office.path}/lists")
     expect listed.text_at("lists.0.team") == "red" and listed.int_at("lists.0.size") == 2
+  })
+}
+
+test "an identifier keeps its case, and has up to 128 characters" with scenarios {
+  with_server(() => {
+    office = open_office("tea")
+    longest = "x".repeat(128)
+    reply = office.try_upload("b a B a {longest}")
+    expect reply.status() == 201 and reply.int_at("size") == 4 and reply.int_at("duplicates") == 1
+
+    path = office.path_of(office.book(reply.text_at("id"), march_2030(5)))
+    expect office.includes(path) == "[\"B\",\"a\",\"b\",\"{longest}\"]"
+    expect office.try_upload("{longest}x").status() == 400
   })
 }
 

@@ -1,5 +1,6 @@
+import json
 import server/scenarios
-import ./scenes { march_2027, open_office, with_server }
+import ./scenes { march_2027, march_2030, open_office, search, with_server }
 
 test "an offer has a reduced list and a clear time, and books nothing" with scenarios {
   with_server(() => {
@@ -40,5 +41,32 @@ test "a time is refused if its clear time could be too late to write down" with 
     expect office.book(list, last).status() == 201
     reply = office.offer(list, last)
     expect reply.text_at("clear_time") == "9999-01-02T06:59:59+07:00"
+  })
+}
+
+test "an offer and a suggestion name what they take from, by priority" with scenarios {
+  with_server(() => {
+    office = open_office("tea")
+    low = office.book_as(office.red, office.upload("a b"), march_2030(5), 1, name: "Low")
+    mid = office.book_as(office.red, office.upload("c"), march_2030(5, "11:00"), 2, name: "Mid")
+    losses = [(mid, "Mid", 1), (low, "Low", 2)].map(((booked, name, recipients)) => {
+      json.object()
+        .put("booking", booked.text_at("id"))
+        .put("name", name)
+        .put("recipients", recipients)
+        .finish()
+    })
+
+    (list, noon) = (office.upload("a b c d"), march_2030(5, "12:00"))
+    offered = office.offer(list, noon)
+    expect offered.int_at("included") == 4 and offered.json_at("is_clear") == "false"
+    expect offered.text_at("clear_time") == march_2030(6, "11:00")
+    expect offered.json_at("takes_from") == "[{losses.join(",")}]"
+
+    found = office.suggest(search(list, noon, march_2030(5, "12:15")))
+    expect found.int_at("suggestions.size") == 1 and found.text_at("suggestions.0.send_at") == noon
+    expect found.int_at("suggestions.0.affected") == 3
+      and found.int_at("suggestions.0.included") == 4
+    expect found.json_at("suggestions.0.takes_from") == offered.json_at("takes_from")
   })
 }

@@ -41,12 +41,15 @@ pub fn add_planner(manager: TestClient, path: Str, name: Str, team: Str) -> Test
   planner
 }
 
-// Uploads a list for the red team, from identifiers with spaces between them, and returns its id.
-pub fn Office.upload(self, people: Str) -> Text {
+// Uploads a list for the red team, from identifiers with spaces between them.
+pub fn Office.try_upload(self, people: Str) -> Reply {
   ids: List<Text> = people.words().map(id => Text(id))
   body = json.object().put("name", people).put("recipients", ids).finish()
-  @red.post("{@path}/lists", body).text_at("id")
+  @red.post("{@path}/lists", body)
 }
+
+// The same, for an upload that has to work. Returns the list's id.
+pub fn Office.upload(self, people: Str) -> Text { @try_upload(people).text_at("id") }
 
 // A time in Bangkok, in the month in which a scene starts.
 pub fn march_2027(date: Int, time: Str = "10:00") -> Text { in_march(2027, date, time) }
@@ -74,8 +77,9 @@ pub fn Office.book_as(
   send_at: Str,
   priority: Int = 3,
   accept_reduced: Bool = false,
+  name: Str = "Sale",
 ) -> Reply {
-  body = mailing(list, send_at, priority).put("name", "Sale").put("accept_reduced", accept_reduced)
+  body = mailing(list, send_at, priority).put("name", name).put("accept_reduced", accept_reduced)
   planner.post("{@path}/bookings", body.finish())
 }
 
@@ -129,4 +133,8 @@ pub fn search(list: Str, from: Str, before: Str, priority: Int = 3) -> json.Writ
 // Asks for the blue team.
 pub fn Office.suggest(self, take asked: json.Writer) -> Reply {
   @blue.post("{@path}/suggestions", asked.finish())
+}
+
+pub fn expect_error(reply: Reply, status: Int, code: Str) {
+  expect reply.status() == status and reply.text_at("error") == code
 }
