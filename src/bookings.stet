@@ -8,9 +8,10 @@ import uuid
 import server/http { Created, Reply, Request, Response, SignedIn }
 import server/verbs { Verbs }
 import ./access { Viewer }
-import ./calendar { BreaksFreeze, Mailing, OutsideHours, Priority, Reduced, Refusal }
+import ./calendar { Mailing, Priority, Reduced, Refusal }
 import ./changes
 import ./offer
+import ./refusals
 import ./slots { Window }
 import ./state { database, Name, State }
 import ./views { BookingView, OfferView, SplitView, SuggestionView }
@@ -105,12 +106,7 @@ fn make_offer(caller: SignedIn<Text>, request: Request, client: Str, inquiry: In
       viewer = access.viewer_for(state, caller, client)
       before = changes.load(state, viewer, now)
       var after = copy before
-      after.book("trial", "", none, mailing) catch failure {
-        match failure {
-          OutsideHours(it) => return outside_hours(it)
-          Refusal(it) => fail refused(it)
-        }
-      }
+      after.book("trial", "", none, mailing) catch refusal { return refusals.reply(refusal) }
 
       split = after.booking("trial").outcome.split(viewer.list(state, inquiry.list).audience)
       http.json_of(200, FullOfferView {
@@ -143,12 +139,7 @@ fn Search.window(self) -> Window {
   Window { from, before: min(before, end_of_bookings) }
 }
 
-fn suggest(
-  caller: SignedIn<Text>,
-  request: Request,
-  client: Str,
-  search: Search,
-) -> SuggestionsView {
+fn suggest(caller: SignedIn<Text>, request: Request, client: Str, search: Search) -> Response {
   window = search.window()
   changes.after_other_offers(caller, client, () => {
     now = Clock.now()
@@ -156,16 +147,17 @@ fn suggest(
       var calendar = changes.load(state, access.viewer_for(state, caller, client), now)
       found = {
         if search.instead_of is some(id) {
-          if error.found(calendar.bookings.get(id)).status is :sent { fail refused(:sent) }
+          if error.found(calendar.bookings.get(id)).status is :sent { fail Refusal.sent }
           calendar.remove(id)
         }
 
         offer.suggest(calendar, search.list, search.priority, window)
       } catch Refusal(refusal) {
-        fail refused(refusal)
+        return refusals.reply(refusal)
       }
 
-      SuggestionsView { suggestions: found.map(it => views.of_suggestion(calendar, it)) }
+      suggestions = found.map(it => views.of_suggestion(calendar, it))
+      http.json_of(200, SuggestionsView { suggestions })
     })
   })
 }
@@ -183,16 +175,13 @@ fn book(caller: SignedIn<Text>, request: Request, client: Str, new: NewBooking) 
   mailing = Mailing { list_id: new.list, send_at: new.send_at.moment(), priority: new.priority }
   changes.change(caller, request, client, (viewer, calendar) => {
     before = copy calendar
-    calendar.book(id, new.name, viewer.team(), mailing) catch failure {
-      match failure {
-        OutsideHours(it) => return outside_hours(it)
-        Refusal(it) => fail refused(it)
-      }
+    calendar.book(id, new.name, viewer.team(), mailing) catch refusal {
+      return refusals.reply(refusal)
     }
 
     if calendar.booking(id).outcome.omitted() > 0 and not new.accept_reduced {
-      message = "Some recipients would be left out. Book the clear time, or set accept_reduced."
-      return would_be_reduced(message, views.of_offer(before, calendar, id))
+      advice = "Book the clear time, or set accept_reduced."
+      return refusals.would_be_reduced(views.of_offer(before, calendar, id), advice)
     }
 
     Created(views.of_booking(id, calendar.booking(id), calendar.now)).respond()
@@ -214,18 +203,16 @@ fn move(caller: SignedIn<Text>, request: Request, client: Str, id: Str, wanted: 
     viewer.require_team(error.found(calendar.bookings.get(id)).team)
     calendar.move(id, wanted.send_at.moment(), wanted.accept_reduced) catch failure {
       match failure {
-        OutsideHours(it) => return outside_hours(it)
-        BreaksFreeze(it) => return frozen_conflict(it)
-        Refusal(it) => fail refused(it)
+        Refusal(refusal) => return refusals.reply(refusal)
         Reduced(it) => {
-          message = if calendar.booking(id).status is :frozen {
+          advice = if calendar.booking(id).status is :frozen {
             "Its list is frozen, so accept_reduced covers only those whom it already leaves out."
           } else {
             "Move it to the clear time, or set accept_reduced."
           }
 
           offer = views.of_offer(calendar.without(id), it.trial, id)
-          return would_be_reduced("Some recipients would be left out. {message}", offer)
+          return refusals.would_be_reduced(offer, advice)
         }
       }
     }
@@ -237,45 +224,7 @@ fn move(caller: SignedIn<Text>, request: Request, client: Str, id: Str, wanted: 
 fn delete(caller: SignedIn<Text>, request: Request, client: Str, id: Str) -> Response {
   changes.change(caller, request, client, (viewer, calendar) => {
     viewer.require_team(error.found(calendar.bookings.get(id)).team)
-    calendar.remove(id) catch refusal { fail refused(refusal) }
+    calendar.remove(id) catch refusal { return refusals.reply(refusal) }
     http.empty(204)
   })
-}
-
-data ReducedView is Json { error: Text, message: Text, offer: OfferView }
-
-fn would_be_reduced(message: Str, offer: OfferView) -> Response {
-  http.json(409, json.encode(ReducedView { error: "would_be_reduced", message, offer }))
-}
-
-data OtherTimeView is Json { error: Text, message: Text, clear_time: Text }
-
-fn with_clear_time(code: Str, message: Str, clear_time: Moment) -> Response {
-  view = OtherTimeView { error: code, message, clear_time: views.in_bangkok(clear_time) }
-  http.json(409, json.encode(view))
-}
-
-fn outside_hours(refusal: OutsideHours) -> Response {
-  message = "That's outside the client's sending hours. Book the clear time, or another inside."
-  with_clear_time("outside_hours", message, refusal.clear_time)
-}
-
-fn frozen_conflict(refusal: BreaksFreeze) -> Response {
-  message = "Its list is frozen, and would lose recipients. Move it to a clear time, or cancel it."
-  with_clear_time("frozen_conflict", message, refusal.clear_time)
-}
-
-fn refused(refusal: Refusal) -> error.Error {
-  match refusal {
-    :no_such_list => error.new(404, "This client has no such list.", code: "no_such_list")
-    :in_the_past => error.bad_request("The sending time has passed.", code: "in_the_past")
-    :over_quota => error.conflict("This client's calendar is full.", code: "quota")
-    :still_counts => {
-      error.conflict(
-        "A sent mailing is kept for 31 days, to count toward the limits.",
-        code: "sent",
-      )
-    }
-    :sent => error.conflict("That mailing has been sent.", code: "sent")
-  }
 }

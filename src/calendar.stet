@@ -56,21 +56,24 @@ pub fn Booking.place(self) -> (Moment, Int) { (@mailing.send_at, @number) }
 // Of two bookings that contest a recipient, the one with the lower rank keeps them.
 fn Booking.rank(self) -> (Int, Int, Int) { (Int(@status), -@mailing.priority, @number) }
 
-pub type Refusal = no_such_list | in_the_past | over_quota | still_counts | sent
+// Why a calendar can't do what was asked. refusals.stet has the reply to each.
+pub type Refusal =
+  | no_such_list
+  | in_the_past
+  | over_quota
+  | still_counts
+  | sent
+  // The time that was asked for is outside the sending hours.
+  | outside_hours(clear_time: Moment)
+  // At the time that was asked for, a frozen booking would lose someone whom it includes.
+  | move_breaks_freeze(clear_time: Moment)
+  // This booking is frozen and unsent, and its recipients don't fit the new limits.
+  | limits_break_freeze(booking: Text)
+  // These bookings are unsent, and outside the new hours. They're in the calendar's order.
+  | hours_leave_out(bookings: List<Text>)
 
-// The time that was asked for is outside the sending hours.
-pub data OutsideHours { clear_time: Moment }
-
-// This booking is frozen and unsent, and its recipients don't fit the limits.
-pub data FrozenConflict { booking: Text }
-
-// These bookings are unsent, and outside the hours. They're in the calendar's order.
-pub data HoursConflict { bookings: List<Text> }
-
-// At the time that was asked for, a frozen booking would lose someone whom it includes.
-pub data BreaksFreeze { clear_time: Moment }
-
-// A move would leave someone out. `trial` is the calendar that accepting it would make.
+// A move would leave someone out. Unlike a Refusal, the caller can accept that, and `trial` is the
+// calendar that it would make.
 pub data Reduced { trial: Calendar }
 
 pub type Calendar {
@@ -154,7 +157,7 @@ pub fn Calendar.book(edit self, id: Str, name: Str, team: Text?, mailing: Mailin
   size = (@lists.get(mailing.list_id) else fail Refusal.no_such_list).size()
   if mailing.send_at <= @now { fail Refusal.in_the_past }
   if not @hours.has(mailing.send_at) {
-    fail OutsideHours { clear_time: @clear_time(mailing.list_id, mailing.send_at) }
+    fail Refusal.outside_hours(@clear_time(mailing.list_id, mailing.send_at))
   }
 
   if not @has_room(size) { fail Refusal.over_quota }
@@ -271,14 +274,14 @@ pub fn Calendar.move(edit self, id: Str, send_at: Moment, accept_reduced: Bool) 
   if send_at == was.mailing.send_at { return }
   if send_at <= @now { fail Refusal.in_the_past }
   if not @hours.has(send_at) {
-    fail OutsideHours { clear_time: @without(id).clear_time(was.mailing.list_id, send_at) }
+    fail Refusal.outside_hours(@without(id).clear_time(was.mailing.list_id, send_at))
   }
 
   var trial = copy self
   trial.put_last(id, was.name, was.team, Mailing { ..was.mailing, send_at })
   if was.status is :frozen {
     if was.outcome.count_lost(trial.booking(id).outcome) > 0 {
-      fail BreaksFreeze { clear_time: @without(id).clear_time(was.mailing.list_id, send_at) }
+      fail Refusal.move_breaks_freeze(@without(id).clear_time(was.mailing.list_id, send_at))
     }
 
     trial.bookings[id] = Booking { ..trial.booking(id), status: :frozen, outcome: was.outcome }
@@ -303,7 +306,7 @@ pub fn Calendar.keeps_offer(take self, id: Str, send_at: Moment) -> ProofOnly<Bo
   proof_only(true)
 }
 
-// Fails with a FrozenConflict if only changing a frozen list could meet the new limits.
+// It's refused if only changing a frozen list could meet the new limits.
 pub fn Calendar.set_limits(edit self, limits: Limits) {
   claim if succeeds { @limits == limits and @is_shared_out() } else { identical(self, old self) }
   claim @hours == old @hours and @keeps_bookings(old self, except: none)
@@ -314,7 +317,7 @@ pub fn Calendar.set_limits(edit self, limits: Limits) {
   self = draft
 }
 
-// Fails with a HoursConflict if an unsent booking would be outside them.
+// It's refused if an unsent booking would be outside them.
 pub fn Calendar.set_hours(edit self, hours: Hours) {
   claim fails == any _, booking in old @bookings { is_left_outside(booking, hours) }
 
@@ -332,7 +335,7 @@ pub fn Calendar.set_hours(edit self, hours: Hours) {
   })
 
   if not outside.is_empty() {
-    fail HoursConflict { bookings: outside.sorted_by(id => @booking(id).place()) }
+    fail Refusal.hours_leave_out(outside.sorted_by(id => @booking(id).place()))
   }
 
   @hours = hours
@@ -355,7 +358,7 @@ pub fn Calendar.ranking(self) -> List<Text> {
 }
 
 fn Calendar.reallocate(edit self) {
-  @allocate() catch FrozenConflict(_) { panic("a frozen list fits until the limits change") }
+  @allocate() catch _ { panic("a frozen list fits until the limits change") }
 }
 
 // Works out every open booking's recipients from scratch, so that none depends on how the calendar
@@ -400,7 +403,7 @@ fn Calendar.give_turn(
   match booking.status {
     :sent => inboxes.record(edit all, on_list, booking.outcome, at)
     :frozen => if not inboxes.admit_all(edit all, on_list, booking.outcome, @limits, at) {
-      fail FrozenConflict { booking: id }
+      fail Refusal.limits_break_freeze(id)
     }
     :open => booking.outcome = Frozen.of(inboxes.admit_each(edit all, on_list, @limits, at))
   }

@@ -143,10 +143,7 @@ test "a frozen list can't move to where a new booking would lose one of its reci
   if status is :frozen { calendar.freeze("rival") }
   if status is :sent { calendar.go_to(day(10)) }
   before = copy calendar.bookings
-  expect calendar.move("frozen", day(11), each(false, true)) fails BreaksFreeze {
-    clear_time: day(12),
-  }
-
+  expect calendar.move("frozen", day(11), each(false, true)) fails :move_breaks_freeze(day(12))
   expect calendar.bookings == before
 }
 
@@ -190,7 +187,7 @@ test "limits that a frozen list would break are refused until it has gone" {
   calendar.go_to(day(10))
 
   var early = copy calendar
-  expect early.set_limits(strict) fails FrozenConflict { booking: "second" }
+  expect early.set_limits(strict) fails :limits_break_freeze("second")
   calendar.go_to(day(16))
   calendar.set_limits(strict)
 }

@@ -1,8 +1,6 @@
 // Runs generated steps on a Calendar and on the model.
 import ./audience { Audience, Identifier }
-import ./calendar {
-  BreaksFreeze, Calendar, FrozenConflict, Mailing, OutsideHours, Reduced, Refusal,
-}
+import ./calendar { Calendar, Mailing, Reduced, Refusal }
 import ./hours
 import ./model { Answer, Entry, Model, Offered, Span, Step, Suggested, WeeklyLimit }
 import ./offer
@@ -17,7 +15,7 @@ fn book(edit plain: Model, edit calendar: Calendar, entry: Entry) {
 
   if not plain.is_inside(entry.at) {
     clear_time = plain.clear_time(entry)
-    expect calendar.book(entry.id, "", none, mailing) fails OutsideHours { clear_time }
+    expect calendar.book(entry.id, "", none, mailing) fails Refusal.outside_hours(clear_time)
     return
   }
 
@@ -36,9 +34,9 @@ fn move(edit calendar: Calendar, id: Str, at: Moment, accept_reduced: Bool) -> A
     return match failure {
       Refusal(:sent) => :sent
       Refusal(:in_the_past) => :in_the_past
+      Refusal(:outside_hours(clear_time)) => :outside_hours(clear_time)
+      Refusal(:move_breaks_freeze(clear_time)) => :frozen(clear_time)
       Refusal(_) => panic("a move has no other refusal")
-      OutsideHours(it) => :outside_hours(it.clear_time)
-      BreaksFreeze(it) => :frozen(it.clear_time)
       Reduced(it) => {
         booking = it.trial.booking(id)
         offered = offer.compare(calendar.without(id), it.trial, booking.mailing)
@@ -91,13 +89,13 @@ fn take_step(edit plain: Model, edit calendar: Calendar, step: Step, id: Text) {
       if plain.set_limits(gap.length(), limit) {
         calendar.set_limits(limits)
       } else {
-        expect calendar.set_limits(limits) fails FrozenConflict { .. }
+        expect calendar.set_limits(limits) fails :limits_break_freeze(_)
       }
     }
     :set_hours(schedule) => {
       wanted = schedule.hours(plain.now)
       var outside = List<Text>()
-      calendar.set_hours(wanted) catch conflict { outside = conflict.bookings }
+      calendar.set_hours(wanted) catch :hours_leave_out(ids) { outside = ids }
       expect outside == plain.set_hours(wanted)
     }
     :wait(span) => {

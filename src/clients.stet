@@ -5,10 +5,10 @@ import server/http { Created, Reply, Request, Response, SignedIn, Staff }
 import server/private_rows { Private }
 import server/verbs { Verbs }
 import ./access { Viewer }
-import ./calendar { FrozenConflict, HoursConflict }
 import ./changes
 import ./hours { Hours }
 import ./inbox { Limits }
+import ./refusals
 import ./state { Client, database, Name, Seat, State }
 
 pub fn add_routes(edit router: http.Router<Text>) {
@@ -57,33 +57,18 @@ fn show(caller: SignedIn<Text>, request: Request, client: Str) -> ClientView {
   )
 }
 
-data ConflictView is Json { error: Text, message: Text, booking: Text }
-
 fn set_limits(caller: SignedIn<Text>, request: Request, client: Str, limits: Limits) -> Response {
   changes.change(caller, request, client, (viewer, calendar) => {
     viewer.require_manager()
-    calendar.set_limits(limits) catch FrozenConflict(conflict) {
-      message = "A frozen list would break these limits. Cancel it, or wait until it's sent."
-      body = ConflictView { error: "frozen_conflict", message, booking: conflict.booking }
-      return http.json(409, json.encode(body))
-    }
-
+    calendar.set_limits(limits) catch refusal { return refusals.reply(refusal) }
     http.json_of(200, limits)
   })
 }
 
-data HoursConflictView is Json { error: Text, message: Text, bookings: List<Text> }
-
 fn set_hours(caller: SignedIn<Text>, request: Request, client: Str, hours: Hours) -> Response {
   changes.change(caller, request, client, (viewer, calendar) => {
     viewer.require_manager()
-    calendar.set_hours(hours.tidied()) catch HoursConflict(conflict) {
-      message =
-        "Some bookings would be outside these hours. Cancel them, or wait until they're sent."
-      body = HoursConflictView { error: "hours_conflict", message, bookings: conflict.bookings }
-      return http.json(409, json.encode(body))
-    }
-
+    calendar.set_hours(hours.tidied()) catch refusal { return refusals.reply(refusal) }
     http.json_of(200, calendar.hours)
   })
 }

@@ -66,7 +66,7 @@ test "a refusal about the hours names the bookings outside them, or a clear time
 }
 
 // Of a list of two, one person has another mailing on the 5th.
-fn would_be_reduced(advice: Str) -> json.Writer {
+fn reduced_body(advice: Str) -> json.Writer {
   offer = json.object()
     .put("is_clear", false)
     .put("clear_time", march_2030(6))
@@ -83,16 +83,16 @@ test "a list that would be reduced gets an offer, and advice that fits the reque
     _ = office.book(office.upload("a"), march_2030(5))
     (list, noon) = (office.upload("a b"), march_2030(5, "12:00"))
     advice = "Book the clear time, or set accept_reduced."
-    expect_refusal(office.book_as(office.red, list, noon), 409, would_be_reduced(advice))
+    expect_refusal(office.book_as(office.red, list, noon), 409, reduced_body(advice))
 
     path = office.path_of(office.book(list, march_2030(5)))
     if_open = "Move it to the clear time, or set accept_reduced."
-    expect_refusal(move(office.red, path, noon), 409, would_be_reduced(if_open))
+    expect_refusal(move(office.red, path, noon), 409, reduced_body(if_open))
 
     office.freeze(path)
     if_frozen =
       "Its list is frozen, so accept_reduced covers only those whom it already leaves out."
-    expect_refusal(move(office.red, path, noon), 409, would_be_reduced(if_frozen))
+    expect_refusal(move(office.red, path, noon), 409, reduced_body(if_frozen))
   })
 }
 
