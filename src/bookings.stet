@@ -10,18 +10,14 @@ import server/verbs { Verbs }
 import ./access { Viewer }
 import ./calendar { Mailing, Priority, Reduced, Refusal }
 import ./changes
-import ./offer
 import ./refusals
-import ./slots { Window }
 import ./state { database, Name, State }
-import ./views { BookingView, OfferView, SplitView, SuggestionView }
+import ./views { BookingView, SplitView }
 
 pub fn add_routes(edit router: http.Router<Text>) {
   router.read("GET /clients/:client/bookings", list)
   router.read("GET /clients/:client/bookings/:id", show)
   router.with(changes.limits_for_work, group => {
-    group.read("POST /clients/:client/offers", make_offer)
-    group.read("POST /clients/:client/suggestions", suggest)
     group.write("POST /clients/:client/bookings", book)
     group.write("POST /clients/:client/bookings/:id/freeze", freeze)
     group.write("POST /clients/:client/bookings/:id/move", move)
@@ -83,84 +79,11 @@ fn recipients_of(state: State, viewer: Viewer, id: Text) -> RecipientsView {
   }
 }
 
-const usual_priority = 3
+pub const usual_priority = 3
 
 // RFC 3339 ends with 9999, and a clear time can be a month after the last booking.
-const end_of_bookings = Date { year: 9999, month: 1, day: 1 }.start_of_day()
-type SendTime = Timestamp where it.moment() < end_of_bookings, "must be before the year 9999"
-
-data Inquiry is Json { list: Text, send_at: SendTime, priority: Priority = usual_priority }
-data FullOfferView is Json { offer: format.Flat<OfferView>, recipients: SplitView }
-
-// Books on a copy of the calendar, and reports what happened.
-fn make_offer(caller: SignedIn<Text>, request: Request, client: Str, inquiry: Inquiry) -> Response {
-  mailing = Mailing {
-    list_id: inquiry.list,
-    send_at: inquiry.send_at.moment(),
-    priority: inquiry.priority,
-  }
-
-  changes.after_other_offers(caller, client, () => {
-    now = Clock.now()
-    database.read(request, state => {
-      viewer = access.viewer_for(state, caller, client)
-      before = changes.load(state, viewer, now)
-      var after = copy before
-      after.book("trial", "", none, mailing) catch refusal { return refusals.reply(refusal) }
-
-      split = after.booking("trial").outcome.split(viewer.list(state, inquiry.list).audience)
-      http.json_of(200, FullOfferView {
-        offer: format.Flat(views.of_offer(before, after, "trial")),
-        recipients: views.of_split(split),
-      })
-    })
-  })
-}
-
-data Search is Json {
-  list: Text,
-  from: Timestamp,
-  before: Timestamp,
-  priority: Priority = usual_priority,
-  instead_of: Text? = none,
-}
-
-data SuggestionsView is Json { suggestions: List<SuggestionView> }
-
-fn Search.window(self) -> Window {
-  (from, before) = (@from.moment(), @before.moment())
-  if not (0s < before - from <= 24h * 31) {
-    fail error.with_field(
-      error.bad_request("must be later than from, by 31 days at most"),
-      "before",
-    )
-  }
-
-  Window { from, before: min(before, end_of_bookings) }
-}
-
-fn suggest(caller: SignedIn<Text>, request: Request, client: Str, search: Search) -> Response {
-  window = search.window()
-  changes.after_other_offers(caller, client, () => {
-    now = Clock.now()
-    database.read(request, state => {
-      var calendar = changes.load(state, access.viewer_for(state, caller, client), now)
-      found = {
-        if search.instead_of is some(id) {
-          if error.found(calendar.bookings.get(id)).status is :sent { fail Refusal.sent }
-          calendar.remove(id)
-        }
-
-        offer.suggest(calendar, search.list, search.priority, window)
-      } catch Refusal(refusal) {
-        return refusals.reply(refusal)
-      }
-
-      suggestions = found.map(it => views.of_suggestion(calendar, it))
-      http.json_of(200, SuggestionsView { suggestions })
-    })
-  })
-}
+pub const end_of_bookings = Date { year: 9999, month: 1, day: 1 }.start_of_day()
+pub type SendTime = Timestamp where it.moment() < end_of_bookings, "must be before the year 9999"
 
 data NewBooking is Json {
   name: Name,

@@ -1,9 +1,9 @@
 // Runs generated steps on a Calendar and on the model.
 import ./audience { Audience, Identifier }
 import ./calendar { Calendar, Mailing, Reduced, Refusal }
+import ./costs
 import ./hours
 import ./model { Answer, Entry, Model, Offered, Span, Step, Suggested, WeeklyLimit }
-import ./offer
 import ./slots { Window }
 
 fn book(edit plain: Model, edit calendar: Calendar, entry: Entry) {
@@ -23,7 +23,7 @@ fn book(edit plain: Model, edit calendar: Calendar, entry: Entry) {
   calendar.book(entry.id, "", none, mailing)
   plain.book(entry)
 
-  offered = offer.compare(before, calendar, mailing)
+  offered = costs.compare(before, calendar, mailing)
   expect offered.clear_time == earlier.clear_time(entry)
   expect offered.losses.map(it => (it.booking, it.recipients)).sorted()
     == plain.losses_since(earlier)
@@ -39,7 +39,7 @@ fn move(edit calendar: Calendar, id: Str, at: Moment, accept_reduced: Bool) -> A
       Refusal(_) => panic("a move has no other refusal")
       Reduced(it) => {
         booking = it.trial.booking(id)
-        offered = offer.compare(calendar.without(id), it.trial, booking.mailing)
+        offered = costs.compare(calendar.without(id), it.trial, booking.mailing)
         :reduced(Offered {
           clear_time: offered.clear_time,
           included: booking.outcome.included(),
@@ -165,7 +165,7 @@ test "a crowded calendar's suggestions agree with booking each time on a plain m
   (plain, calendar) = run(:days(1), 3, steps)
   (list, priority) = (model.list_name(31 - seed % 7), 1 + seed % 5)
   window = Window { from: plain.now - 50m, before: plain.now + 24h * 7 }
-  found = offer.suggest(calendar, list, priority, window).map(it => Suggested {
+  found = costs.suggest(calendar, list, priority, window).map(it => Suggested {
     at: it.slot.send_at,
     affected: it.slot.affected,
     included: it.forecast.included,

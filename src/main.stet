@@ -16,7 +16,9 @@ import ./bookings
 import ./changes
 import ./clients
 import ./lists
+import ./offers
 import ./state { admin_role, database }
+import ./suggestions
 
 // With the claim in access.stet, a client's private rows can only be read for the admin or someone
 // who has a seat there. The store's rules read them too, but return nothing.
@@ -44,6 +46,8 @@ fn add_routes(edit router: http.Router<Text>) {
   clients.add_routes(edit router)
   lists.add_routes(edit router)
   bookings.add_routes(edit router)
+  offers.add_routes(edit router)
+  suggestions.add_routes(edit router)
   router.health("/healthz", () => true)
 }
 

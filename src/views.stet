@@ -2,8 +2,8 @@
 import json { Json }
 import time { Timestamp }
 import ./calendar { Booking, Calendar, Loss, Status }
+import ./costs { Offer, Suggestion }
 import ./hours { bangkok_offset }
-import ./offer { Offer, Suggestion }
 import ./outcome { Omission, Split }
 
 pub fn in_bangkok(moment: Moment) -> Text {
@@ -91,7 +91,7 @@ pub data OfferView is Json {
 // `after` is the calendar `before` with the booking `id` added.
 pub fn of_offer(before: Calendar, after: Calendar, id: Str) -> OfferView {
   booking = after.booking(id)
-  Offer { clear_time, losses } = offer.compare(before, after, booking.mailing)
+  Offer { clear_time, losses } = costs.compare(before, after, booking.mailing)
   OfferView {
     is_clear: clear_time == booking.mailing.send_at,
     clear_time: in_bangkok(clear_time),
