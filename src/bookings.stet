@@ -10,6 +10,7 @@ import server/verbs { Verbs }
 import ./access { Viewer }
 import ./calendar { Mailing, Priority, Reduced, Refusal }
 import ./changes
+import ./queues
 import ./refusals
 import ./state { database, Name, State }
 import ./views { BookingView, SplitView }
@@ -17,7 +18,7 @@ import ./views { BookingView, SplitView }
 pub fn add_routes(edit router: http.Router<Text>) {
   router.read("GET /clients/:client/bookings", list)
   router.read("GET /clients/:client/bookings/:id", show)
-  router.with(changes.limits_for_work, group => {
+  router.with(queues.limits_for_work, group => {
     group.write("POST /clients/:client/bookings", book)
     group.write("POST /clients/:client/bookings/:id/freeze", freeze)
     group.write("POST /clients/:client/bookings/:id/move", move)
@@ -58,7 +59,7 @@ fn recipients(caller: SignedIn<Text>, request: Request, client: Str, id: Str) ->
   changes.save_if_sent(caller, client, id)
 
   // That may have used up the request's time, and the list still has to be handed out.
-  tasks.uncanceled(changes.time_limit, () => database.read(request, state => {
+  tasks.uncanceled(queues.time_limit, () => database.read(request, state => {
     recipients_of(state, access.viewer_for(state, caller, client), id)
   }))
 }

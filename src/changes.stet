@@ -2,80 +2,14 @@
 //
 // Sharing out the recipients of long lists takes too long to do inside a change to the store, which
 // every other writer waits for. So it's done on a snapshot, and then only saved if the snapshot
-// still holds. A client's changes take turns, so it nearly always does.
+// still holds. A client's changes run one at a time (queues.stet), so it nearly always does.
 import error
-import semaphore { Semaphore }
-import tasks
 import server/http { Request, Response, SignedIn }
 import server/private_rows { Private }
 import ./access { Viewer }
 import ./calendar { Booking, Calendar }
+import ./queues
 import ./state { Client, database, Seat, State }
-
-pub const time_limit = 120s
-
-// For the routes that work out a calendar, or wait for one that does. These fit one that's at all
-// of its quotas.
-pub const limits_for_work = http.Options { cpu: 60s, time_limit, memory: 2 << 30 }
-
-// Each client has these lines, and each line runs one request at a time. A change joins `turns`
-// only from the front of `changes`, and a fetch goes straight there, so at most one change is ahead
-// of it.
-pub type Line = changes | turns | offers
-
-pub type Queues { by_line: Map<(Text, Line), Semaphore> = Map() }
-pub locked port Turns = Queues { handle }
-
-pub fn Queues.new() -> Queues { Queues {} }
-
-fn Queues.handle(
-  edit self,
-  client: Str,
-  line: Line,
-  request: semaphore.Request,
-) -> semaphore.Response {
-  @by_line.get_or_insert_by((client, line), () => Semaphore(1)).handle(request)
-}
-
-fn in_line<R: Any>(
-  caller: SignedIn<Text>,
-  client: Str,
-  line: Line,
-  f: fn() -> R fails error.Error,
-) -> R {
-  _ = access.viewer_for(database.state(), caller, client)  // A stranger can't join the queue.
-  semaphore.with_permit_from(
-    request => Turns.handle(client, line, request),
-    forever,
-    f,
-  ) catch tasks.CancelReason(_) {
-    fail error.unavailable("the calendar stayed busy")
-  }
-}
-
-// Calls `f` while no other request is changing this client's calendar.
-fn in_turn<R: Any>(caller: SignedIn<Text>, client: Str, f: fn() -> R fails error.Error) -> R {
-  in_line(caller, client, :turns, f)
-}
-
-// The same, once the changes that were asked for earlier are done.
-fn after_other_changes<R: Any>(
-  caller: SignedIn<Text>,
-  client: Str,
-  f: fn() -> R fails error.Error,
-) -> R {
-  in_line(caller, client, :changes, () => in_turn(caller, client, f))
-}
-
-// Offers and suggestions save nothing, and wait only so that a client can't have many in memory at
-// once.
-pub fn after_other_offers<R: Any>(
-  caller: SignedIn<Text>,
-  client: Str,
-  f: fn() -> R fails error.Error,
-) -> R {
-  in_line(caller, client, :offers, f)
-}
 
 // In whole milliseconds, like `tx.now`, so that a later change never has an earlier time.
 fn clock_now() -> Moment { Clock.now().round_down(1ms) }
@@ -203,7 +137,7 @@ pub type Decide = pure fn(Viewer, edit Calendar) -> Response fails error.Error
 const max_attempts = 3
 
 pub fn change(caller: SignedIn<Text>, request: Request, client: Str, decide: Decide) -> Response {
-  after_other_changes(caller, client, () => {
+  queues.after_other_changes(caller, client, () => {
     for _ in 0..max_attempts {
       return attempt(caller, request, client, decide) catch failure {
         if failure.code == "out_of_date" { continue }
@@ -247,8 +181,8 @@ pub fn save_if_sent(caller: SignedIn<Text>, client: Str, id: Str) {
   booking = saved_booking(caller, client, id)
   if booking.status_at(clock_now()) == booking.status { return }
 
-  in_turn(caller, client, () => {
-    // An earlier turn may have saved it, and saving again would hold up the changes for nothing.
+  queues.before_waiting_changes(caller, client, () => {
+    // A request that was ahead may have saved it, and saving again would only hold up the changes.
     if saved_booking(caller, client, id).status is :sent { return }
 
     database.change(caller, (state, tx) => {
@@ -265,9 +199,9 @@ pub fn save_if_sent(caller: SignedIn<Text>, client: Str, id: Str) {
   }
 }
 
-// A booking of the list could be planned and not yet saved, so deleting it takes a turn too.
+// A booking of the list could be planned and not yet saved, so deleting it waits in line too.
 pub fn remove_list(caller: SignedIn<Text>, request: Request, client: Str, id: Str) -> Response {
-  after_other_changes(caller, client, () => database.write(request, caller, (state, _) => {
+  queues.after_other_changes(caller, client, () => database.write(request, caller, (state, _) => {
     viewer = access.viewer_for(state, caller, client)
     viewer.require_team(viewer.list(state, id).team)
     if viewer.bookings(state).any(((_, booking)) => booking.mailing.list_id == id) {

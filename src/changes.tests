@@ -1,4 +1,5 @@
 // Races, repeats and crashes.
+import tasks
 import server/scenarios { Reply, day, move_clock, power_loss, start }
 import ./scenes {
   Office, expect_error, freeze, hours_body, march_2027, march_2030, move, open_office, with_server,

@@ -8,6 +8,7 @@ import ./access { Viewer }
 import ./changes
 import ./hours { Hours }
 import ./inbox { Limits }
+import ./queues
 import ./refusals
 import ./state { Client, database, Name, Seat, State }
 
@@ -18,7 +19,7 @@ pub fn add_routes(edit router: http.Router<Text>) {
   router.read("GET /clients/:client/people", list_people)
   router.write("PUT /clients/:client/people/:name", give_seat)
   router.write("DELETE /clients/:client/people/:name", remove_seat)
-  router.with(changes.limits_for_work, group => {
+  router.with(queues.limits_for_work, group => {
     group.write("PUT /clients/:client/limits", set_limits)
     group.write("PUT /clients/:client/hours", set_hours)
   })

@@ -7,6 +7,7 @@ import server/verbs { Verbs }
 import ./access { Viewer }
 import ./audience { Audience, Identifier }
 import ./changes
+import ./queues
 import ./state { database, MailingList, Name, State }
 
 const max_list_size = 250_000
@@ -18,7 +19,7 @@ const max_identifiers = 5_000_000
 pub fn add_routes(edit router: http.Router<Text>) {
   router.read("GET /clients/:client/lists", list)
   router.with(
-    changes.limits_for_work,
+    queues.limits_for_work,
     group => group.write("DELETE /clients/:client/lists/:id", changes.remove_list),
   )
 

@@ -17,6 +17,7 @@ import ./changes
 import ./clients
 import ./lists
 import ./offers
+import ./queues
 import ./state { admin_role, database }
 import ./suggestions
 
@@ -24,13 +25,14 @@ import ./suggestions
 // who has a seat there. The store's rules read them too, but return nothing.
 claim never uses private_rows.read_as except [access.viewer_for, state.State.rules]
 
-// Every change to a client's calendar waits for its turn, so nothing else may take one.
-claim never uses changes.in_turn except [changes.change, changes.save_if_sent, changes.remove_list]
+// Only a change may join the line of changes, since it holds up all that are behind it.
+claim never uses queues.after_other_changes except [changes.change, changes.remove_list]
 
 // Only a fetch may go ahead of the changes that are waiting.
-claim never uses changes.in_turn except [changes.after_other_changes, changes.save_if_sent]
+claim never uses queues.before_waiting_changes except [changes.save_if_sent]
 
-// Raising a client's revision spoils any plan that's under way, so it's done only in a turn.
+// Raising a client's revision spoils any plan that's under way, so only what has waited to edit
+// its calendar may do that.
 claim never uses state.Client.revised except [
   changes.change,
   changes.save_if_sent,
@@ -67,7 +69,7 @@ fn main() {
 
   // Check the settings first, since opening the data may upgrade it, and that can't be undone.
   http_config.validate(host)
-  with saved_state.Store = database.open(store_options), changes.Turns = changes.Queues() {
+  with saved_state.Store = database.open(store_options), queues.Lines = queues.Semaphores() {
     members.add_admin_from_env("ADMIN_NAME", "ADMIN_PASSWORD", database, admin_role)
     cores.each(config.core_count(port), _ => {
       http.serve(

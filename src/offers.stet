@@ -7,13 +7,14 @@ import ./access
 import ./bookings { SendTime, usual_priority }
 import ./calendar { Mailing, Priority }
 import ./changes
+import ./queues
 import ./refusals
 import ./state { database }
 import ./views { OfferView, SplitView }
 
 pub fn add_routes(edit router: http.Router<Text>) {
   router.with(
-    changes.limits_for_work,
+    queues.limits_for_work,
     group => group.read("POST /clients/:client/offers", make_offer),
   )
 }
@@ -29,7 +30,7 @@ fn make_offer(caller: SignedIn<Text>, request: Request, client: Str, inquiry: In
     priority: inquiry.priority,
   }
 
-  changes.after_other_offers(caller, client, () => {
+  queues.after_other_offers(caller, client, () => {
     now = Clock.now()
     database.read(request, state => {
       viewer = access.viewer_for(state, caller, client)

@@ -9,6 +9,7 @@ import ./bookings { end_of_bookings, usual_priority }
 import ./calendar { Priority, Refusal }
 import ./changes
 import ./costs
+import ./queues
 import ./refusals
 import ./slots { Window }
 import ./state { database }
@@ -16,7 +17,7 @@ import ./views { SuggestionView }
 
 pub fn add_routes(edit router: http.Router<Text>) {
   router.with(
-    changes.limits_for_work,
+    queues.limits_for_work,
     group => group.read("POST /clients/:client/suggestions", suggest),
   )
 }
@@ -45,7 +46,7 @@ fn Search.window(self) -> Window {
 
 fn suggest(caller: SignedIn<Text>, request: Request, client: Str, search: Search) -> Response {
   window = search.window()
-  changes.after_other_offers(caller, client, () => {
+  queues.after_other_offers(caller, client, () => {
     now = Clock.now()
     database.read(request, state => {
       var calendar = changes.load(state, access.viewer_for(state, caller, client), now)
