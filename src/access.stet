@@ -76,6 +76,28 @@ pub fn Viewer.bookings(self, state: State) -> List<(Text, Booking)> {
   state.bookings.all().under(@client_id()).to_list().map(((key, row)) => (key.1, @open(row)))
 }
 
+pub fn Viewer.bookings_by_id(self, state: State) -> Map<Text, Booking> {
+  claim every id: Text { result.get(id) == @saved_booking(state, id) }
+
+  Map.of_pairs(@bookings(state))
+}
+
+// The client's calendar, with the bookings that have come due by now marked as sent.
+pub fn Viewer.calendar(self, state: State, now: Moment) -> Calendar {
+  claim if @is_sound(state) { result.is_sound() }
+  claim every id: Text { result.lists.get(id) == @saved_list(state, id) }
+
+  // A new client starts out sound.
+  claim if every id: Text { @saved_booking(state, id) is none } {
+    @has_saved(state, result) and result.is_sound()
+  }
+
+  lists = Map.of_pairs(@lists(state).map(((id, row)) => (id, row.audience)))
+  prove every id: Text { lists.get(id) == @saved_list(state, id) }
+  client = @client(state)
+  Calendar(now, client.limits, client.hours, lists, @bookings_by_id(state))
+}
+
 // A manager is in no team.
 pub fn Viewer.team(self) -> Text? {
   match @seat {

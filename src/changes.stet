@@ -14,27 +14,6 @@ import ./state { Client, database, Seat, State }
 // In whole milliseconds, like `tx.now`, so that a later change never has an earlier time.
 fn clock_now() -> Moment { Clock.now().round_down(1ms) }
 
-pub fn load(state: State, viewer: Viewer, now: Moment) -> Calendar {
-  claim if viewer.is_sound(state) { result.is_sound() }
-  claim every id: Text { result.lists.get(id) == viewer.saved_list(state, id) }
-
-  // A new client starts out sound.
-  claim if every id: Text { viewer.saved_booking(state, id) is none } {
-    viewer.has_saved(state, result) and result.is_sound()
-  }
-
-  lists = Map.of_pairs(viewer.lists(state).map(((id, row)) => (id, row.audience)))
-  prove every id: Text { lists.get(id) == viewer.saved_list(state, id) }
-  client = viewer.client(state)
-  Calendar(now, client.limits, client.hours, lists, saved_bookings(state, viewer))
-}
-
-fn saved_bookings(state: State, viewer: Viewer) -> Map<Text, Booking> {
-  claim every id: Text { result.get(id) == viewer.saved_booking(state, id) }
-
-  Map.of_pairs(viewer.bookings(state))
-}
-
 // What to save, and what that was worked out from. `replaced` has the saved rows of the bookings
 // that are changed.
 data Plan {
@@ -44,24 +23,40 @@ data Plan {
   changed: Map<Text, Booking>,
   replaced: Map<Text, Booking>,
   removed: Map<Text, Booking>,
-  response: Response,
 }
 
-fn plan_change(state: State, viewer: Viewer, now: Moment, decide: Decide) -> Plan {
-  // Whichever route decides, saving its plan over sound rows would leave sound ones.
-  claim if succeeds and viewer.is_sound(state) { result.is_sound(state, viewer) }
+// Plans to save a calendar that was loaded from this state, and may have been edited since.
+fn Plan.of(state: State, viewer: Viewer, calendar: Calendar) -> Plan {
+  claim viewer.saved_client(state)?.revision == result.client.revision
+  claim if every id: Text { viewer.saved_list(state, id) == calendar.lists.get(id) } {
+    result.leads_to(state, viewer, calendar)
+  }
 
-  var calendar = load(state, viewer, now)
-  response = decide(viewer, edit calendar)
-  before = saved_bookings(state, viewer)
+  before = viewer.bookings_by_id(state)
   var changed = copy calendar.bookings, replaced = copy before, removed = copy before
   changed.retain((id, booking) => before.get(id) != some(booking))
   replaced.retain((id, _) => changed.has(id))
   removed.retain((id, _) => not calendar.bookings.has(id))
   client = Client { ..viewer.client(state), limits: calendar.limits, hours: copy calendar.hours }
-  plan = Plan { now, seat: viewer.seat, client, changed, replaced, removed, response }
+  Plan { now: calendar.now, seat: viewer.seat, client, changed, replaced, removed }
+}
+
+fn plan_change(state: State, viewer: Viewer, now: Moment, decide: Decide) -> (Plan, Response) {
+  // Whichever route decides, saving its plan over sound rows would leave sound ones.
+  claim if succeeds and viewer.is_sound(state) { result.0.is_sound(state, viewer) }
+
+  var calendar = viewer.calendar(state, now)
+  response = decide(viewer, edit calendar)
+  plan = Plan.of(state, viewer, calendar)
   prove plan.leads_to(state, viewer, calendar)
-  plan
+  (plan, response)
+}
+
+// Loading a calendar marks what's due as sent, and shares out nothing, so this is quick.
+fn plan_marking_sent(state: State, viewer: Viewer, now: Moment) -> Plan {
+  claim if viewer.is_sound(state) { result.is_sound(state, viewer) }
+
+  Plan.of(state, viewer, viewer.calendar(state, now))
 }
 
 // A plan is out of date if the client's data has changed, or a booking that it touches has come
@@ -151,7 +146,7 @@ pub fn change(caller: SignedIn<Text>, request: Request, client: Str, decide: Dec
 
 fn attempt(caller: SignedIn<Text>, request: Request, client: Str, decide: Decide) -> Response {
   now = clock_now()
-  plan = database.read(request, state => {
+  (plan, response) = database.read(request, state => {
     plan_change(state, access.viewer_for(state, caller, client), now, decide)
   }) catch refusal {
     // Refuse inside a write, so that a repeat of a request that succeeded gets its first response.
@@ -165,8 +160,8 @@ fn attempt(caller: SignedIn<Text>, request: Request, client: Str, decide: Decide
       fail error.unavailable(code: "out_of_date")
     }
 
-    if plan.response.status < 400 { plan.save(edit state, viewer) }
-    plan.response
+    if response.status < 400 { plan.save(edit state, viewer) }
+    response
   })
 }
 
@@ -189,9 +184,7 @@ pub fn save_if_sent(caller: SignedIn<Text>, client: Str, id: Str) {
       tx.allow_when_full()
       viewer = access.viewer_for(state, caller, client)
       now = max(tx.now, booking.mailing.send_at)  // The clock may have gone back during the wait.
-
-      // Loading a calendar marks what's due, and shares out nothing, so this plan is quick.
-      plan_change(state, viewer, now, (_, _) => http.empty(204)).save(edit state, viewer)
+      plan_marking_sent(state, viewer, now).save(edit state, viewer)
     })
   }) catch failure {
     // A frozen list is final already, so it's handed out even if nothing can be saved.

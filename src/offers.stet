@@ -6,7 +6,6 @@ import server/verbs { Verbs }
 import ./access
 import ./bookings { SendTime, usual_priority }
 import ./calendar { Mailing, Priority }
-import ./changes
 import ./queues
 import ./refusals
 import ./state { database }
@@ -34,7 +33,7 @@ fn make_offer(caller: SignedIn<Text>, request: Request, client: Str, inquiry: In
     now = Clock.now()
     database.read(request, state => {
       viewer = access.viewer_for(state, caller, client)
-      before = changes.load(state, viewer, now)
+      before = viewer.calendar(state, now)
       var after = copy before
       after.book("trial", "", none, mailing) catch refusal { return refusals.reply(refusal) }
       split = after.booking("trial").outcome.split(viewer.list(state, inquiry.list).audience)

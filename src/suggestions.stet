@@ -7,7 +7,6 @@ import server/verbs { Verbs }
 import ./access
 import ./bookings { end_of_bookings, usual_priority }
 import ./calendar { Priority, Refusal }
-import ./changes
 import ./costs
 import ./queues
 import ./refusals
@@ -49,7 +48,7 @@ fn suggest(caller: SignedIn<Text>, request: Request, client: Str, search: Search
   queues.after_other_offers(caller, client, () => {
     now = Clock.now()
     database.read(request, state => {
-      var calendar = changes.load(state, access.viewer_for(state, caller, client), now)
+      var calendar = access.viewer_for(state, caller, client).calendar(state, now)
       found = {
         if search.instead_of is some(id) {
           if error.found(calendar.bookings.get(id)).status is :sent { fail Refusal.sent }
