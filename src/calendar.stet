@@ -2,6 +2,7 @@
 part best_times
 part clear_time
 part forecast
+part list_mail
 part promises
 part proofs/allocation
 part proofs/carrying

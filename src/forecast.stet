@@ -58,17 +58,13 @@ fn Booking.yields_to(self, priority: Priority) -> Bool {
 fn Calendar.turns_of(self, list_id: Text, among: [Text]) -> List<List<Turn>> {
   claim @have_turns(result, list_id, among)
 
-  // The list goes first, so that its people have the lowest numbers.
-  list_ids = [list_id] + among.map(id => @booking(id).mailing.list_id)
-  prove list_ids[0] == list_id
-  people = People.of(list_ids, @lists)
+  people = @number_list_first(list_id, among)
   var turns = List.filled(people.on(list_id).size, List<Turn>())
   for place, id in among {
     invariant turns.size == people.on(list_id).size and turns.size <= people.ids.size
     invariant every n in 0..turns.size { @are_turns_of(turns[n], among[..place], people.ids[n]) }
 
     booking = @booking(id)
-    prove list_ids[place + 1] == booking.mailing.list_id
     spec before = turns
     add_turns(edit turns, people.on(booking.mailing.list_id), booking.outcome, u16(place))
     prove every n in 0..turns.size {
