@@ -12,7 +12,7 @@ import ./audience { Audience, Identifier }
 import ./crowding
 import ./hours { Hours, is_inside }
 import ./inbox {
-  Inbox, Limits, Reason, all_have_room, are_too_close, count_in_week, has_room, is_in_week,
+  Inbox, Limits, Reason, Span, are_too_close, count_in_week, has_room, is_in_span, is_in_week,
   is_less_busy, is_near, is_right_verdict, is_true_reason,
 }
 import ./inboxes { have_gained, is_included }

@@ -1,6 +1,5 @@
 // The limits, as they apply to one person.
 import json { Json }
-import ./hours { Hours, is_inside }
 
 const week = 168h
 const max_gap_minutes = 31 * 24 * 60
@@ -120,86 +119,8 @@ pub fn Inbox.record(edit self, at: Moment) {
   @times.insert(@times.partition_point(time => time <= at), at)
 }
 
-// The earliest time inside the hours, from this one on, at which all of these people have room for
-// a mailing.
-pub fn first_clear_time(
-  inboxes: [Inbox],
-  limits: Limits,
-  hours: Hours,
-  earliest: Moment,
-) -> Moment {
-  claim result >= earliest and is_inside(hours, result) and all_have_room(inboxes, limits, result)
-  claim is_blocked(inboxes, limits, hours, earliest, result)
-
-  // Jumping past each person's obstacles in turn is quick, and usually enough.
-  var at = hours.first_from(earliest)
-  for inbox in inboxes {
-    loop {
-      invariant at >= earliest and is_inside(hours, at)
-
-      // No time so far would have done.
-      invariant is_blocked(inboxes, limits, hours, earliest, at)
-
-      reason = inbox.obstacle(limits, at) else break
-
-      // The jump passes over no time at which this person has room.
-      prove every time: Moment {
-        if at <= time < reason.ends(limits) { not has_room(inbox.times, limits, time) }
-      }
-
-      at = hours.first_from(reason.ends(limits))
-    }
-  }
-
-  if inboxes.all(it => it.obstacle(limits, at) is none) { return at }
-
-  // A jump landed on the mail of someone earlier. Going round again could take a round for each
-  // booking, so this goes through everyone's mail in order of time.
-  spans = spans_of_all(inboxes, limits).sorted_by(it => it.after)
-  for done, span in spans {
-    // A jump can't land in an earlier span, since the time that it leaves was past their ends.
-    invariant every it in spans[..done] { not is_in_span(at, it) }
-
-    if span.after < at.micros() < span.before {
-      end = Moment.checked_from_micros(span.before) else panic("no booking is that far ahead")
-      at = hours.first_from(end)
-    }
-  }
-
-  at
-}
-
-// The times at which any of these people has no room. They share their mailings' times, so keeping
-// just the longest span from each start leaves two for each booking at most.
-fn spans_of_all(inboxes: [Inbox], limits: Limits) -> List<Span> {
-  claim every at: Moment {
-    all_have_room(inboxes, limits, at) == not any span in result { is_in_span(at, span) }
-  }
-
-  var ends = Map<Int, Int>()
-  for done, inbox in inboxes {
-    invariant every at: Moment {
-      is_in_any(at, ends) == not all_have_room(inboxes[..done], limits, at)
-    }
-
-    spec earlier = ends
-    spans = inbox.blocked_spans(limits)
-    for added, span in spans {
-      invariant every at: Moment {
-        is_in_any(at, ends)
-          == (is_in_any(at, earlier) or any it in spans[..added] { is_in_span(at, it) })
-      }
-
-      edit end = ends.get_or_insert(span.after, span.before)
-      end = max(end, span.before)
-    }
-  }
-
-  ends.map((after, before) => Span { after, before })
-}
-
 // A reason applies to every later time up to this one.
-fn Reason.ends(self, limits: Limits) -> Moment {
+pub fn Reason.ends(self, limits: Limits) -> Moment {
   match self {
     :too_close(other) => other + limits.gap()
     :full_week(start) => start + week
@@ -222,11 +143,6 @@ pub spec fn is_in_week(time: Moment, start: Moment) -> Bool {
 
 pub spec fn is_in_span(time: Moment, span: Span) -> Bool {
   span.after < time.micros() < span.before
-}
-
-// `ends` has the end of each span, by its start.
-spec fn is_in_any(time: Moment, ends: Map<Int, Int>) -> Bool {
-  any after, before in ends { after < time.micros() < before }
 }
 
 spec fn fit_in(length: Int, first: Moment, last: Moment, at: Moment) -> Bool {
@@ -254,23 +170,6 @@ pub spec fn keeps_gap(times: [Moment], limits: Limits, at: Moment) -> Bool {
 pub spec fn has_room(times: [Moment], limits: Limits, at: Moment) -> Bool {
   keeps_gap(times, limits, at) and every start: Moment {
     if is_in_week(at, start) { count_in_week(times, start) < limits.weekly_limit }
-  }
-}
-
-pub spec fn all_have_room(inboxes: [Inbox], limits: Limits, at: Moment) -> Bool {
-  every inbox in inboxes { has_room(inbox.times, limits, at) }
-}
-
-// At each time inside the hours, from `start` until `end`, someone has no room.
-pub spec fn is_blocked(
-  inboxes: [Inbox],
-  limits: Limits,
-  hours: Hours,
-  start: Moment,
-  end: Moment,
-) -> Bool {
-  every time: Moment {
-    if start <= time < end and is_inside(hours, time) { not all_have_room(inboxes, limits, time) }
   }
 }
 
