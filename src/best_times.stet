@@ -21,7 +21,7 @@ pub fn Calendar.best_times(self, list_id: Text, window: Window) -> List<Slot> {
   }
 
   size = (@lists.get(list_id) else fail Refusal.no_such_list).size()
-  if not @has_room(size) { fail Refusal.over_quota }
+  if not @fits_quotas(size) { fail Refusal.over_quota }
 
   times = window.times(@hours, @now)
   ranking = @ranking()

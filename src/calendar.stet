@@ -6,7 +6,9 @@ part list_mail
 part promises
 part proofs/allocation
 part proofs/carrying
-part proofs/clear_booking, proofs/forecasting
+part proofs/clear_booking
+part proofs/forecasting
+part proofs/move_offer
 
 import ./audience { Audience, Identifier }
 import ./crowding
@@ -161,7 +163,7 @@ pub fn Calendar.book(edit self, id: Str, name: Str, team: Text?, mailing: Mailin
     fail Refusal.outside_hours(@clear_time(mailing.list_id, mailing.send_at))
   }
 
-  if not @has_room(size) { fail Refusal.over_quota }
+  if not @fits_quotas(size) { fail Refusal.over_quota }
 
   @put_last(id, name, team, mailing)
   prove @has_added(old self, id)
@@ -186,7 +188,8 @@ fn Calendar.put_last(edit self, id: Str, name: Str, team: Text?, mailing: Mailin
   @reallocate()
 }
 
-fn Calendar.has_room(self, size: Size) -> Bool {
+// Whether the client's quotas allow one more booking, of a list of this size.
+fn Calendar.fits_quotas(self, size: Size) -> Bool {
   recent = @bookings.map((_, it) => if it.is_recent(@now) { it.outcome.size() } else { 0 }).sum()
   @bookings.size < max_bookings
     and @bookings.count((_, it) => it.status is not :sent) < max_unsent_bookings
@@ -291,20 +294,6 @@ pub fn Calendar.move(edit self, id: Str, send_at: Moment, accept_reduced: Bool) 
 
   if trial.booking(id).outcome.omitted() > 0 and not accept_reduced { fail Reduced { trial } }
   self = trial
-}
-
-// A move that fails with an offer works once that's accepted, and makes just the calendar that the
-// offer was read from. Only the prover runs this.
-pub fn Calendar.keeps_offer(take self, id: Str, send_at: Moment) -> ProofOnly<Bool> {
-  claim succeeds and result
-
-  @move(id, send_at, accept_reduced: false) catch failure {
-    Reduced(offered) = failure else return proof_only(true)
-    @move(id, send_at, accept_reduced: true)
-    return proof_only(identical(self, offered.trial))
-  }
-
-  proof_only(true)
 }
 
 // It's refused if only changing a frozen list could meet the new limits.

@@ -74,9 +74,9 @@ test "each quota has room up to its number" {
   outcome = Frozen.of(Outcome.of(List.filled(size, none)))
   booking = Booking { name: "", team: none, mailing, number: 0, status, outcome }
   for i in 1..count { calendar.bookings["{i}"] = booking }
-  expect calendar.has_room(size)
+  expect calendar.fits_quotas(size)
   calendar.bookings["last"] = booking
-  expect not calendar.has_room(1)
+  expect not calendar.fits_quotas(1)
 }
 
 test "a frozen list neither loses recipients nor gains them" {

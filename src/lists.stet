@@ -47,7 +47,7 @@ fn list(caller: SignedIn<Text>, request: Request, client: Str) -> ListsView {
   })
 }
 
-fn has_room(sizes: [Int], new_size: Size) -> Bool {
+fn fits_quotas(sizes: [Int], new_size: Size) -> Bool {
   sizes.size < max_lists and sizes.sum() + new_size <= max_identifiers
 }
 
@@ -62,7 +62,7 @@ fn upload(caller: SignedIn<Text>, request: Request, client: Str, body: Later<New
   size = audience.size()
   database.write(request, caller, (state, tx) => {
     viewer = access.viewer_for(state, caller, client)
-    if not has_room(views(state, viewer).map(it => it.size), size) {
+    if not fits_quotas(views(state, viewer).map(it => it.size), size) {
       fail error.conflict("This client has no room for the list. Delete an old one.", code: "quota")
     }
 
@@ -73,5 +73,5 @@ fn upload(caller: SignedIn<Text>, request: Request, client: Str, body: Later<New
   })
 }
 
-expect has_room(List.filled(999, 1), 1) and not has_room(List.filled(1_000, 1), 1)
-expect has_room([4_999_998], 2) and not has_room([4_999_998], 3)
+expect fits_quotas(List.filled(999, 1), 1) and not fits_quotas(List.filled(1_000, 1), 1)
+expect fits_quotas([4_999_998], 2) and not fits_quotas([4_999_998], 3)

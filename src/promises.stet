@@ -203,7 +203,6 @@ pub spec fn Calendar.is_next(self, before: Calendar, new: Text, mailing: Mailing
   @is_sound()
     and before.is_sound()
     and @has_added(before, new)
-    and @now == before.now
     and booking.mailing == mailing
     and every _, earlier in before.bookings { earlier.number < booking.number }
 }
@@ -220,25 +219,45 @@ pub spec fn Calendar.count_crowded(self, list_id: Text, at: Moment) -> Int {
   audience.ids.count(person => not has_room(@mail(@ids(), person), @limits, at))
 }
 
-// All that differs from `before` is one new open booking, and who gets the other open ones.
-pub spec fn Calendar.has_added(self, before: Calendar, new: Text) -> Bool {
-  @limits == before.limits
-    and @hours == before.hours
-    and identical(@lists, before.lists)
-    and every id: Text {
-      match (before.bookings.get(id), @bookings.get(id)) {
-        (some(was), some(booking)) => id != new and is_kept(was, booking)
-        (none, some(booking)) => id == new and booking.status is :open
-        (was, none) => id != new and was is none
-      }
-    }
-}
-
+// It has the same time, limits, hours and lists.
 pub spec fn Calendar.has_setting_of(self, other: Calendar) -> Bool {
   @now == other.now
     and @limits == other.limits
     and @hours == other.hours
     and identical(@lists, other.lists)
+}
+
+// Apart from that one, it has the same bookings as `before`, and the same frozen and sent lists.
+pub spec fn Calendar.keeps_bookings(self, before: Calendar, except: Text?) -> Bool {
+  every id: Text {
+    except == some(id) or match (before.bookings.get(id), @bookings.get(id)) {
+      (some(was), some(booking)) => is_kept(was, booking)
+      (none, none) => true
+      else => false
+    }
+  }
+}
+
+pub spec fn is_kept(was: Booking, booking: Booking) -> Bool {
+  booking.name == was.name
+    and booking.team == was.team
+    and booking.mailing == was.mailing
+    and booking.number == was.number
+    and booking.status == was.status
+    and (was.status is :open or identical(booking.outcome, was.outcome))
+}
+
+// All that differs from `before` is who gets the open bookings.
+pub spec fn Calendar.is_reshared(self, before: Calendar) -> Bool {
+  @has_setting_of(before) and @keeps_bookings(before, except: none)
+}
+
+// All that differs from `before` is one new open booking, and who gets the other open ones.
+pub spec fn Calendar.has_added(self, before: Calendar, new: Text) -> Bool {
+  @has_setting_of(before)
+    and @keeps_bookings(before, except: new)
+    and not before.bookings.has(new)
+    and @is_open(new)
 }
 
 // All that differs from `before` is that booking's time and number, and who gets the open bookings.
@@ -268,41 +287,6 @@ pub spec fn Calendar.is_last(self, id: Text) -> Bool {
 pub spec fn Calendar.leaves_nobody_out(self, id: Text) -> Bool {
   booking = @bookings.get(id) else return false
   every position in 0..booking.outcome.size() { is_included(booking.outcome, position) }
-}
-
-// All that differs from `before` is who gets the open bookings.
-pub spec fn Calendar.is_reshared(self, before: Calendar) -> Bool {
-  @now == before.now
-    and @limits == before.limits
-    and @hours == before.hours
-    and identical(@lists, before.lists)
-    and every id: Text {
-      match (before.bookings.get(id), @bookings.get(id)) {
-        (some(was), some(booking)) => is_kept(was, booking)
-        (none, none) => true
-        else => false
-      }
-    }
-}
-
-// Apart from that one, it has the same bookings as `before`, and the same frozen and sent lists.
-pub spec fn Calendar.keeps_bookings(self, before: Calendar, except: Text?) -> Bool {
-  every id: Text {
-    except == some(id) or match (before.bookings.get(id), @bookings.get(id)) {
-      (some(was), some(booking)) => is_kept(was, booking)
-      (none, none) => true
-      else => false
-    }
-  }
-}
-
-pub spec fn is_kept(was: Booking, booking: Booking) -> Bool {
-  booking.name == was.name
-    and booking.team == was.team
-    and booking.mailing == was.mailing
-    and booking.number == was.number
-    and booking.status == was.status
-    and (was.status is :open or identical(booking.outcome, was.outcome))
 }
 
 // Since `before`, bookings have only been frozen, sent, or forgotten once they were long gone.
