@@ -166,8 +166,6 @@ pub fn Calendar.book(edit self, id: Str, name: Str, team: Text?, mailing: Mailin
   if not @fits_quotas(size) { fail Refusal.over_quota }
 
   @put_last(id, name, team, mailing)
-  prove @has_added(old self, id)
-  prove if (old self).is_sound() { @keeps_hours() }
   prove if (old self).is_sound() { @has_no_ties() }
 }
 

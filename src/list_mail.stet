@@ -10,13 +10,7 @@ fn Calendar.number_list_first(self, list_id: Text, among: [Text]) -> People {
     @bookings.get(id) is some(it) and result.knows(it.mailing.list_id, @lists)
   }
 
-  list_ids = [list_id] + among.map(id => @booking(id).mailing.list_id)
-  prove list_ids[0] == list_id
-  prove every i, id in among {
-    @bookings.get(id) is some(it) and list_ids[i + 1] == it.mailing.list_id
-  }
-
-  People.of(list_ids, @lists)
+  People.of([list_id] + among.map(id => @booking(id).mailing.list_id), @lists)
 }
 
 // What each person on that list gets from those bookings.

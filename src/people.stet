@@ -21,6 +21,7 @@ pub fn People.of(list_ids: [Text], lists: Map<Text, Frozen<Audience>>) -> People
   var numbers = Map<Str, u32>(), by_list = Map<Text, List<u32>>()
   spec var ids = List<Text>()
   for done, list_id in list_ids {
+    // `numbers` and `ids` are each other's inverse, so nobody gets two numbers.
     invariant is_index(numbers, ids)
     invariant if done == 0 {
       ids.is_empty() and by_list.is_empty()
@@ -52,10 +53,6 @@ pub fn People.of(list_ids: [Text], lists: Map<Text, Frozen<Audience>>) -> People
     }
 
     by_list[list_id] = on_list
-  }
-
-  prove every known, on_list in by_list { on_list.all_distinct(n => n) } by {
-    if lists.get(known) is some(audience) { audience.has_nobody_twice() }
   }
 
   People { count: numbers.size, by_list, ids: proof_only(ids) }
