@@ -1,6 +1,6 @@
 import json
 import server/scenarios { day, move_clock, wait }
-import ./scenes { fetch, log_in, march_2027, open_office, with_server }
+import ./scenes { expect_error, fetch, log_in, march_2027, open_office, with_server }
 
 test "a booking is answered in Bangkok's time" with scenarios {
   with_server(() => {
@@ -19,7 +19,7 @@ test "a reduced list is booked only if it's accepted" with scenarios {
     list = office.upload("b c")
 
     refusal = office.book_as(office.blue, list, march_2027(10))
-    expect refusal.status() == 409 and refusal.text_at("error") == "would_be_reduced"
+    expect_error(refusal, 409, "would_be_reduced")
     expect refusal.int_at("offer.included") == 1 and refusal.int_at("offer.omitted") == 1
     expect office.count_bookings() == 1
 
@@ -47,7 +47,7 @@ test "a booking has priority 3 and has to be whole, unless it says otherwise" wi
       json.object().put("name", "Sale").put("list", list).put("send_at", march_2027(10)).finish()
     expect office.red.post("{office.path}/bookings", body).int_at("priority") == 3
     again = office.red.post("{office.path}/bookings", body)
-    expect again.status() == 409 and again.text_at("error") == "would_be_reduced"
+    expect_error(again, 409, "would_be_reduced")
   })
 }
 

@@ -93,7 +93,7 @@ test "a booking that comes due while its move is planned is either moved or sent
     if reply.status() == 200 {
       expect saved.body == reply.body and saved.text_at("send_at") == march_2027(10)
     } else {
-      expect reply.status() == 409 and reply.text_at("error") == "sent"
+      expect_error(reply, 409, "sent")
       expect saved.text_at("send_at") == march_2027(2)
     }
   })

@@ -3,8 +3,8 @@ import json
 import time
 import server/scenarios { Reply, move_clock, power_loss, start }
 import ./scenes {
-  Office, add_planner, fetch, freeze, hours_body, log_in, march_2027, march_2030, move, open_office,
-  scene_time, with_server,
+  Office, add_planner, expect_error, fetch, freeze, hours_body, log_in, march_2027, march_2030,
+  move, open_office, scene_time, with_server,
 }
 
 fn Office.calendar(self) -> Text { @red.get("{@path}/bookings").body }
@@ -33,7 +33,7 @@ test "two teams' moves share recipients out afresh, and a refused one changes no
 
     // A move that would leave someone out is refused.
     reduced = move(crm, news, march_2030(7, "09:00"))
-    expect reduced.status() == 409 and reduced.text_at("error") == "would_be_reduced"
+    expect_error(reduced, 409, "would_be_reduced")
     expect reduced.int_at("offer.included") == 1 and reduced.int_at("offer.omitted") == 2
     expect reduced.json_at("offer.takes_from") == "[]"
     expect reduced.text_at("offer.clear_time") == march_2030(8)
@@ -60,10 +60,10 @@ test "two teams' moves share recipients out afresh, and a refused one changes no
     // Refusals change nothing.
     before = office.calendar()
     saturday = move(promo, winback, march_2030(9))
-    expect saturday.status() == 409 and saturday.text_at("error") == "outside_hours"
+    expect_error(saturday, 409, "outside_hours")
     expect saturday.text_at("clear_time") == march_2030(11, "09:00")
     past = move(promo, winback, "2020-03-04T10:00:00+07:00")
-    expect past.status() == 400 and past.text_at("error") == "in_the_past"
+    expect_error(past, 400, "in_the_past")
     expect move(promo, news, march_2030(13)).status() == 403
     expect move(promo, "{bookings}/unknown", march_2030(13)).status() == 404
     expect office.calendar() == before
@@ -83,7 +83,7 @@ test "two teams' moves share recipients out afresh, and a refused one changes no
     due = time.parse(march_2030(13)) else panic("that's a time")
     move_clock(due - scene_time())
     late = move(log_in("crm"), solo, march_2030(15))
-    expect late.status() == 409 and late.text_at("error") == "sent"
+    expect_error(late, 409, "sent")
   })
 }
 
@@ -118,7 +118,7 @@ test "a list that was handed out as final is the same wherever it's moved" with 
     // Booking it again on the 20th would gain a, and lose b.
     expect move(office.red, path, march_2027(20)).text_at("error") == "frozen_conflict"
     refusal = move(office.red, path, march_2027(20), accept_reduced: true)
-    expect refusal.status() == 409 and refusal.text_at("error") == "frozen_conflict"
+    expect_error(refusal, 409, "frozen_conflict")
     expect refusal.text_at("message").contains("frozen")
 
     // The 15th is clear, but a stays left out.
@@ -143,7 +143,7 @@ fn Office.freeze_news(self) -> Text {
 }
 
 fn expect_frozen_conflict(reply: Reply, clear_time: Str) {
-  expect reply.status() == 409 and reply.text_at("error") == "frozen_conflict"
+  expect_error(reply, 409, "frozen_conflict")
   expect reply.text_at("clear_time") == clear_time and not reply.contains(`"offer"`)
 }
 
@@ -168,7 +168,7 @@ test "a frozen list that would keep its recipients gets an offer that holds" wit
     news = office.freeze_news()
     _ = office.book(office.upload("a b"), march_2030(20))
     reduced = move(office.red, news, march_2030(20, "12:00"))
-    expect reduced.status() == 409 and reduced.text_at("error") == "would_be_reduced"
+    expect_error(reduced, 409, "would_be_reduced")
     expect reduced.int_at("offer.included") == 1 and reduced.int_at("offer.omitted") == 2
     expect reduced.json_at("offer.takes_from") == "[]"
     expect move(office.red, news, march_2030(20, "12:00"), accept_reduced: true).status() == 200

@@ -6,7 +6,8 @@ import tasks
 import server/scenarios { Reply, day, move_clock, power_loss, set_disk_fault, start, wait }
 import ./calendar { Priority }
 import ./scenes {
-  Office, fetch, freeze, hours_body, march_2027, move, open_office, scene_time, with_server,
+  Office, expect_error, fetch, freeze, hours_body, march_2027, move, open_office, scene_time,
+  with_server,
 }
 
 test "each person who is left out has a reason" with scenarios {
@@ -91,11 +92,11 @@ test "a frozen list that was fetched after its time stays sent if the clock is s
 
     expect office.red.get(path).text_at("status") == "sent"
     for refusal in [move(office.red, path, march_2027(20)), office.red.delete(path)] {
-      expect refusal.status() == 409 and refusal.text_at("error") == "sent"
+      expect_error(refusal, 409, "sent")
     }
 
     again = office.book_as(office.red, lone, march_2027(5, "19:00"))
-    expect again.status() == 409 and again.text_at("error") == "would_be_reduced"
+    expect_error(again, 409, "would_be_reduced")
   })
 }
 
@@ -337,9 +338,7 @@ fn Booked.is_mailed(self) -> Bool {
 
 // Whether that request to move or cancel it was carried out.
 fn Booked.was_changed_by(self, reply: Reply) -> Bool {
-  if @has_gone {
-    expect reply.status() == 409 and reply.text_at("error") == "sent"
-  }
+  if @has_gone { expect_error(reply, 409, "sent") }
 
   reply.status() < 300
 }

@@ -2,7 +2,9 @@
 import json
 import server/scenarios { Reply, day, move_clock, power_loss, start }
 import ./sample_calendar { Sample, weekdays }
-import ./scenes { hours_body, log_in, march_2027, march_2030, open_office, with_server }
+import ./scenes {
+  expect_error, hours_body, log_in, march_2027, march_2030, open_office, with_server,
+}
 
 fn Sample.offer(self, send_at: Str, priority: Int = 3) -> Reply {
   @office.offer(@winback, send_at, priority)
@@ -15,7 +17,7 @@ test "hours are refused while a booking is outside them, and are kept once set" 
     expect office.red.get(office.path).json_at("hours") == all_week
 
     refusal = office.set_hours(weekdays())
-    expect refusal.status() == 409 and refusal.text_at("error") == "hours_conflict"
+    expect_error(refusal, 409, "hours_conflict")
     expect refusal.json_at("bookings") == json.encode([solo.text_at("id")])
     expect office.red.get(office.path).json_at("hours") == all_week
 
@@ -53,13 +55,13 @@ test "a time outside the hours is refused with a clear time, whoever asks" with 
   with_server(() => {
     scene = sample_calendar.with_hours()
     early = scene.offer(march_2030(4, "08:59"))
-    expect early.status() == 409 and early.text_at("error") == "outside_hours"
+    expect_error(early, 409, "outside_hours")
     expect early.text_at("clear_time") == march_2030(4, "09:00")
     expect scene.offer("2030-03-04T02:00:00Z").json_at("is_clear") == "true"
 
     (root, closing) = (log_in("root"), march_2030(8, "20:00"))
     late = scene.office.book_as(root, scene.winback, closing, 5, accept_reduced: true)
-    expect late.status() == 409 and late.text_at("error") == "outside_hours"
+    expect_error(late, 409, "outside_hours")
     expect late.text_at("clear_time") == march_2030(13, "15:00")
     expect scene.offer("2020-03-04T08:00:00+07:00").text_at("error") == "in_the_past"
   })

@@ -5,7 +5,9 @@ import time
 import server/scenarios { Reply, move_clock, power_loss, start }
 import ./inbox { Reason }
 import ./model { Answer, Entry, Model, Offered, Span, Step, Suggested, WeeklyLimit }
-import ./scenes { Office, fetch, log_in, move, open_office, scene_time, search, with_server }
+import ./scenes {
+  Office, expect_error, fetch, log_in, move, open_office, scene_time, search, with_server,
+}
 
 data Omitted is Json { id: Text, reason: Text, other_mailing_at: Moment?, full_week_from: Moment? }
 data Recipients is Json { included: List<Text>, omitted: List<Omitted> }
@@ -93,7 +95,7 @@ fn Trial.book(edit self, wanted: Entry) {
 
   if not @plain.is_inside(wanted.at) {
     for refusal in [@offer(wanted, "{wanted.at}"), @try_booking(wanted, true)] {
-      expect refusal.status() == 409 and refusal.text_at("error") == "outside_hours"
+      expect_error(refusal, 409, "outside_hours")
       expect time.parse(refusal.text_at("clear_time")) == @plain.clear_time(wanted)
     }
 

@@ -2,7 +2,7 @@
 import json
 import server/scenarios { Reply, day, move_clock }
 import ./sample_calendar { Sample }
-import ./scenes { log_in, march_2027, march_2030, open_office, search, with_server }
+import ./scenes { expect_error, log_in, march_2027, march_2030, open_office, search, with_server }
 
 // Each suggestion's time, and how many it affects, includes and omits.
 fn summary(reply: Reply) -> List<(Text, Int, Int, Int)> {
@@ -110,7 +110,7 @@ test "suggestions need the client's own list, and replace only its own unsent bo
     move_clock(day * each(1, 40))
     reply =
       log_in("tea-red").post("{office.path}/suggestions", asked.put("instead_of", sent).finish())
-    expect reply.status() == 409 and reply.text_at("error") == "sent"
+    expect_error(reply, 409, "sent")
   })
 }
 
