@@ -31,8 +31,8 @@ claim never uses queues.after_other_changes except [changes.change, changes.remo
 // Only a fetch may go ahead of the changes that are waiting.
 claim never uses queues.before_waiting_changes except [changes.save_if_sent]
 
-// Raising a client's revision spoils any plan that's under way, so only what has waited to edit
-// its calendar may do that.
+// Raising a client's revision spoils any plan that's under way, so it's done only by the three
+// functions above, which wait in line first.
 claim never uses state.Client.revised except [
   changes.change,
   changes.save_if_sent,
